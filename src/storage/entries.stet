@@ -1,9 +1,11 @@
 // What the store holds: values that are sorted by key.
 
 // Keys sort by `space`, then by `text` and then by `number`. The store gives them no other meaning.
-pub data Key { space: Int, text: Text = "", number: Int = 0 }
+pub data Key { space: Size, text: Text = "", number: Int = 0 }
 
 pub Key is Ordered
+
+pub const least_key = Key { space: 0, number: Int.min_value() }
 
 // A `value` of none records that the key was removed, and hides any older value of it.
 pub data Entry { key: Key, value: List<u8>? }

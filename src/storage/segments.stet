@@ -31,6 +31,8 @@ pub type Segment { pub readonly reference: Reference, file: io.File, blocks: Lis
 
 pub fn file_name(number: Int) -> Text { "{number.zero_pad(6)}.segment" }
 
+pub fn is_file_name(name: Str) -> Bool { name.strip_suffix(".segment")?.to_u64() is not none }
+
 // Saves what `next` returns, up to its first none. The keys have to ascend.
 pub fn write<E>(folder: Path, number: Int, next: fn() -> Entry? fails E) -> Reference {
   var directory = Directory { blocks: [] }, offset = 0
@@ -90,6 +92,9 @@ fn read_extent(file: io.File, extent: Extent) -> List<u8> {
   if checksum(saved) != extent.checksum { fail Damaged { file: file.name } }
   saved
 }
+
+// Returns the bytes that its entries take.
+pub fn Segment.size(self) -> Size { @reference.directory.offset }
 
 // Returns the position of the first block that has `key` or a later one.
 pub fn Segment.block_for(self, key: Key) -> Size {

@@ -1,13 +1,19 @@
 // A sorted map from keys to bytes, which is kept in a folder and shared between processes.
 //
-// The file `head` holds the recent entries. A change takes effect when a new head is renamed over
-// the old one, so after a crash all of it is there or none. Writers take turns, and readers need
-// no lock.
+// The file `head` holds the recent entries, and lists the segments that hold the older ones. A
+// change takes effect when a new head is renamed over the old one, so after a crash all of it is
+// there or none. Writers take turns, and readers need no lock.
 import bytes { Bytes }
+import file_changes
 import io
 import sorted { SortedMap }
 import ./checksums { Damaged, seal, unseal }
 import ./entries { Entry, Key }
+import ./merging { Merge }
+import ./segments { Segment }
+
+// Every change rewrites the head, so its entries move to a segment once they're larger than this.
+const usual_head_bytes = 64 * 1024
 
 pub data NoStore { folder: Text }
 
@@ -15,12 +21,13 @@ pub NoStore is Shown {
   fn text(self) -> LogLine { "there's no store in {@folder}: make one with init" }
 }
 
-data Head { recent: List<Entry> = [] }
+// The oldest segment comes first.
+data Head { segments: List<segments.Reference> = [], recent: List<Entry> = [] }
 
 Head is Bytes { is_saved = true }
 
 // The store as it was at one moment. Other processes' later changes don't show in it.
-pub type View { folder: Path, recent: SortedMap<Key, List<u8>?> }
+pub type View { folder: Path, segments: List<Segment>, recent: SortedMap<Key, List<u8>?> }
 
 // Makes an empty store, unless the folder has one already.
 pub fn create(folder: Path) {
@@ -31,29 +38,80 @@ pub fn create(folder: Path) {
 }
 
 pub fn open(folder: Path) -> View {
-  var view = View { folder, recent: SortedMap.new() }
+  var view = View { folder, segments: [], recent: SortedMap.new() }
   view.refresh()
   view
 }
 
 fn View.refresh(edit self) {
-  head = read_head(@folder)
+  var head = read_head(@folder)
+  loop {
+    @open_segments(head.segments) catch Damaged(damage) {
+      // A writer may have merged the segment away since the head was read.
+      latest = read_head(@folder)
+      if latest.segments == head.segments { fail damage }
+      head = latest
+      continue
+    }
+
+    break
+  }
+
   @recent.clear()
   for entry in take head.recent { _ = @recent.put(entry.key, entry.value) }
 }
 
+// Keeps the segments that are open already, since they never change.
+fn View.open_segments(edit self, wanted: [segments.Reference]) {
+  for position, reference in wanted {
+    if @segments.get(position)?.reference == reference { continue }
+    @segments.truncate(position)
+    @segments.push(segments.open(@folder, reference))
+  }
+
+  @segments.truncate(wanted.size)
+}
+
 fn read_head(folder: Path) -> Head {
+  damaged = Damaged { file: "{folder.display()}/head" }
   sealed = io.read("{folder}/head") catch io.Error { reason: :missing, .. } {
+    names = io.list_names(folder) catch io.Error { reason: :missing, .. } { [] }
+    if names.any(name => segments.is_file_name(name)) { fail damaged }
     fail NoStore { folder: folder.display() }
   }
 
-  damaged = Damaged { file: "{folder.display()}/head" }
   bytes.try_decode<Head>(unseal(sealed) else fail damaged) else fail damaged
 }
 
 fn save_head(folder: Path, head: Head) { io.save("{folder}/head", seal(bytes.encode(head))) }
 
-pub fn View.get(self, key: Key) -> List<u8>? { copy try @recent.get(key) }
+pub fn View.get(self, key: Key) -> List<u8>? {
+  if @recent.get(key) is some(value) { return value }
+  for segment in reverse @segments {
+    if segment.get(key) is some(entry) { return entry.value }
+  }
+
+  none
+}
+
+// Reads a range of keys in order, a block at a time.
+pub type Cursor { merge: Merge, until: Key }
+
+// Returns a cursor for the keys from `first` up to, but not including, `until`.
+pub fn View.range(self, first: Key, take until: Key) -> Cursor {
+  from self
+
+  recent = @recent.iter().at_least(first).less_than(until).map((key, value) => Entry { key, value })
+  Cursor { merge: Merge(recent, @segments, first), until }
+}
+
+pub fn Cursor.next(edit self) -> (Key, List<u8>)? {
+  loop {
+    Entry { key, value } = try @merge.next()
+    if key >= @until { return none }
+    if value is some(present) { return (key, present) }
+  }
+}
 
 // The writes of one change. Its `view` shows them at once, and nobody else sees them until it ends.
 pub type Transaction { pub readonly view: View }
@@ -65,10 +123,10 @@ pub fn Transaction.put(edit self, take key: Key, take value: List<u8>) {
 pub fn Transaction.remove(edit self, take key: Key) { _ = @view.recent.put(key, none) }
 
 // One process's handle for changing the store.
-pub type Writer { transaction: Transaction }
+pub type Writer { transaction: Transaction, head_bytes: Size }
 
-pub fn open_writer(folder: Path) -> Writer {
-  Writer { transaction: Transaction { view: open(folder) } }
+pub fn open_writer(folder: Path, head_bytes: Size = usual_head_bytes) -> Writer {
+  Writer { transaction: Transaction { view: open(folder) }, head_bytes }
 }
 
 // Runs `work` on the latest state while other writers wait, and returns once its writes are
@@ -80,12 +138,73 @@ pub fn Writer.change<T: Owned, E>(edit self, work: fn(edit Transaction) -> T fai
   _turn = take_turn(@transaction.view.folder)
   @transaction.view.refresh()
   outcome = work(edit @transaction)
-  @transaction.view.commit()
+  @transaction.view.commit(@head_bytes)
   outcome
 }
 
-fn View.commit(self) {
-  save_head(@folder, Head { recent: @recent.iter().map((key, value) => Entry { key, value }) })
+fn View.commit(self, head_bytes: Size) {
+  recent = @recent.iter().map((key, value) => Entry { key, value })
+  if saved_size(recent) <= head_bytes {
+    return save_head(@folder, Head { segments: references(@segments), recent })
+  }
+
+  head = Head { segments: @spill(recent) }
+  save_head(@folder, head)
+
+  // The change is durable by now, so it hasn't failed. The next spill tries these again.
+  remove_unused_files(@folder, head) catch e { Log.line("couldn't remove an unused file: {e}") }
+}
+
+fn saved_size(recent: [Entry]) -> Int { recent.sum(entry => entry.saved_size()) }
+
+fn references(listed: [Segment]) -> List<segments.Reference> {
+  listed.map(segment => segment.reference)
+}
+
+// Merges the recent entries and the newest few segments into a new one. Returns the segments that
+// the next head has to list.
+fn View.spill(self, take recent: List<Entry>) -> List<segments.Reference> {
+  kept = count_to_keep(@segments, saved_size(recent))
+
+  // Numbers only rise, so this never replaces a file that a head has listed.
+  number = (@segments.last()?.reference.number else 0) + 1
+  var merge = Merge(recent, @segments[kept..], entries.least_key)
+  written = segments.write(
+    @folder,
+    number,
+    () => loop {
+      entry = try merge.next()
+
+      // In the oldest segment, a removal has nothing left to hide.
+      if kept > 0 or entry.value is not none { return entry }
+    },
+  )
+
+  references(@segments[..kept]) + [written]
+}
+
+// Returns how many of the oldest segments to leave out of a merge. Each has to be over twice the
+// size of what's merged after it, so their number only grows as the logarithm of the store's size.
+fn count_to_keep(oldest_first: [Segment], recent_bytes: Int) -> Size {
+  var merged_bytes = recent_bytes
+  for position, segment in reverse oldest_first {
+    if segment.size() > 2 * merged_bytes { return position + 1 }
+    merged_bytes += segment.size()
+  }
+
+  0
+}
+
+// Removes the segments that were merged away, and whatever a killed writer left half written.
+fn remove_unused_files(folder: Path, head: Head) {
+  used = head.segments.map(reference => segments.file_name(reference.number))
+  for name in io.list_names(folder) {
+    if segments.is_file_name(name) and not used.has(name) {
+      io.remove("{folder}/{name}", durable: false)
+    }
+  }
+
+  _ = file_changes.remove_temps(folder)
 }
 
 // Waiters for a lock aren't served in order, so a writer that makes change after change, as a build

@@ -63,3 +63,73 @@ test "writers at the same time lose none of each other's changes" {
 
   expect open("d").get(key(1))?.size == 6
 }
+
+fn segment_names() -> List<Text> {
+  io.list_names("d").filter(name => name.ends_with(".segment"))
+}
+
+fn read_range(view: View, first: Int, until: Int) -> List<(Int, List<u8>)> {
+  var found = List<(Int, List<u8>)>(), cursor = view.range(key(first), key(until))
+  while cursor.next() is some((found_key, value)) { found.push((found_key.number, value)) }
+  found
+}
+
+type Number = Int where 0 <= it < 8
+
+// A long value fills a block by itself.
+data Write { number: Number, byte: u8?, is_long: Bool }
+
+test "the store agrees with a plain map" (
+  changes: List<List<Write>>,
+  first: Number,
+  until: Number,
+) {
+  create("d")
+  var writers: List<Writer> = [open_writer("d", head_bytes: 0), open_writer("d", head_bytes: 60)]
+  var model = Map<Int, List<u8>>()
+  for turn, writes in changes {
+    writers[turn % 2].change(
+      (edit transaction) => for write in writes {
+        if write.byte is some(byte) {
+          model[write.number] = List.filled(if write.is_long { 5000 } else { 1 }, byte)
+          transaction.put(key(write.number), model[write.number])
+        } else {
+          model.swap_remove(write.number)
+          transaction.remove(key(write.number))
+        }
+      }
+    )
+
+    view = open("d")
+    for number in 0..8 { expect view.get(key(number)) == model.get(number) }
+    expected = model.filter((number, _) => first <= number < until).into_list().sorted()
+    expect read_range(view, first, until) == expected
+  }
+}
+
+test "segments stay few, and a view outlives the ones that are merged away" {
+  create("d")
+  var writer = open_writer("d", head_bytes: 0)
+  writer.change((edit transaction) => transaction.put(key(0), [0]))
+  earlier = open("d")
+  for number in 1..200 {
+    writer.change((edit transaction) => transaction.put(key(number), [1]))
+    expect segment_names().size <= 8
+  }
+
+  expect not segment_names().has("000001.segment")
+  expect read_range(earlier, 0, 200) == [(0, [0])]
+  expect read_range(open("d"), 0, 200).size == 200
+}
+
+test "a store that has lost a file isn't taken for an empty one" {
+  create("d")
+  var writer = open_writer("d", head_bytes: 0)
+  writer.change((edit transaction) => transaction.put(key(0), [0]))
+  io.remove("d/000001.segment")
+  expect open("d") fails Damaged { file: "d/000001.segment" }
+
+  io.save("d/000001.segment", "")
+  io.remove("d/head")
+  expect create("d") fails Damaged { file: "d/head" }
+}

@@ -1,0 +1,58 @@
+// Reads the recent entries and several segments as one sorted sequence.
+import ./entries { Entry, Key }
+import ./segments { Segment }
+
+// `pending` is what has been read and not yet used, with the least key last.
+type Source { pending: List<Entry>, segment: read Segment?, next_block: Size = 0 }
+
+// The sources run from the newest to the oldest.
+pub type Merge { sources: List<Source> }
+
+// Starts at the key `first`. `recent` has to start there too.
+pub fn Merge.new(take recent: List<Entry>, oldest_first: [Segment], first: Key) -> Merge {
+  from oldest_first
+
+  recent.reverse()
+  var sources: List<Source> = [Source { pending: recent, segment: none }]
+  for segment in reverse oldest_first {
+    var source = Source { pending: [], segment, next_block: segment.block_for(first) }
+    source.refill()
+    source.pending.retain(entry => entry.key >= first)
+    sources.push(source)
+  }
+
+  Merge { sources }
+}
+
+fn Source.refill(edit self) {
+  if @pending.is_empty() and @segment?.read_block(@next_block) is some(block) {
+    @pending = block
+    @pending.reverse()
+    @next_block += 1
+  }
+}
+
+fn Source.next_key(self) -> read Key? { (try @pending.last()).key }
+
+// Returns the newest entry for the next key, which may be a removal.
+pub fn Merge.next(edit self) -> Entry? {
+  for edit source in @sources { source.refill() }
+  position = try @newest_with_least_key()
+  entry = try @sources[position].pending.pop()
+  for edit older in @sources[position + 1..] {
+    if older.next_key() == entry.key { _ = older.pending.pop() }
+  }
+
+  entry
+}
+
+fn Merge.newest_with_least_key(self) -> Size? {
+  var found: Size? = none, least: read Key? = none
+  for position, source in @sources {
+    key = source.next_key() else continue
+    if least is some(earlier) and earlier <= key { continue }
+    (found, least) = (position, key)
+  }
+
+  found
+}
