@@ -4,6 +4,7 @@
 import cli
 import io
 import json
+import ./edit_stream { InvalidLine }
 import ./editing
 import ./orders { Deletion, Edit, Order, OrderId, Refusal, Update }
 import ./records
@@ -19,6 +20,7 @@ type Command =
   | add(Order)           // add an order
   | update(Update)       // change some of an order's fields
   | delete(id: OrderId)  // delete an order
+  | apply                // make the edits on standard input, which has one in JSON on each line
   | get(id: OrderId)     // print an order
   | list                 // print every order
 
@@ -28,6 +30,7 @@ fn run(folder: Path, command: Command) {
     :add(order) => edit_once(folder, :add(order))
     :update(update) => edit_once(folder, :update(update))
     :delete(id) => edit_once(folder, :delete(Deletion { id }))
+    :apply => edit_from_input(folder)
     :get(id) => print_order(records.order(store.open(folder), id) else fail Refusal.missing(id))
     :list => for order in records.all_orders(store.open(folder)) { print_order(order) }
   }
@@ -38,6 +41,23 @@ fn print_order(order: Order) { Console.print(json.encode(order)) }
 fn edit_once(folder: Path, take requested: Edit) {
   var writer = store.open_writer(folder)
   if save_and_acknowledge(edit writer, [requested]).refusal is some(refusal) { fail refusal }
+}
+
+data RefusedLine { line_number: Int, refusal: Refusal }
+
+RefusedLine is Shown {
+  fn text(self) -> LogLine { "line {@line_number}: {@refusal}" }
+}
+
+// Stops at the first line that's invalid or refused, and keeps the edits before it.
+fn edit_from_input(folder: Path) {
+  var writer = store.open_writer(folder), input = io.stdin(), line_number = 1
+  while edit_stream.read_group(edit input, line_number) is some(group) {
+    outcome = save_and_acknowledge(edit writer, group.edits)
+    line_number += outcome.saved
+    if outcome.refusal is some(refusal) { fail RefusedLine { line_number, refusal } }
+    if group.invalid is some(invalid) { fail invalid }
+  }
 }
 
 fn save_and_acknowledge(edit writer: Writer, edits: [Edit]) -> editing.Outcome {
@@ -65,7 +85,8 @@ fn main() -> u8 {
   options = cli.read<Options>("depot") catch e { return cli.report(e) }
   run(options.folder.path(), options.command) catch e {
     exit_code: u8 = match e {
-      Refusal(_) => 1
+      Refusal(_) | RefusedLine(_) => 1
+      InvalidLine(_) => 2
       else => 3
     }
 

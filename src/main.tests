@@ -1,5 +1,5 @@
 // These tests run the real main on a simulated machine.
-import server/scenarios { CommandResult, run_command, write_file }
+import server/scenarios { CommandResult, becomes_true, run_command, start_command, write_file }
 
 // Runs a test's commands on a machine that has an empty store in d.
 fn with_store(scene: fn()) {
@@ -61,5 +61,53 @@ test "a missing or damaged store is reported" with scenarios {
     write_file("d/head", "")
     expect run_command("d list")
       == failure(3, "the store is damaged: d/head is missing or has been changed")
+  })
+}
+
+test "apply makes an edit for each line" with scenarios {
+  with_store(() => {
+    input = [
+      `{"op":"add","id":1,"tram":"7","defect":"BRK"}`,
+      `{"op":"add","id":2}`,
+      `{"op":"update","id":1,"defect":"DOOR"}`,
+      `{"op":"delete","id":2}`,
+    ].join("\n")
+
+    expect depot("apply", input) == "added 1\nadded 2\nupdated 1\ndeleted 2\n"
+    expect depot("list")
+      == `{"id":1,"tram":"7","defect":"DOOR","status":"","mechanic":"","note":""}` + "\n"
+    expect depot("apply", "") == ""
+  })
+}
+
+table BadLine      | text: Str                             | exit_code: Int {
+  refused          | `{"op":"add","id":1}`                 | 1
+  misspelled_field | `{"op":"update","id":1,"defcet":"A"}` | 2
+  id_out_of_range  | `{"op":"add","id":0}`                 | 2
+  cut_short        | `{"op":"delete","id":1`               | 2
+  blank            | ""                                    | 2
+}
+
+test "apply stops at a bad line, and keeps the edits before it" with scenarios {
+  bad = each(BadLine.all)
+  with_store(() => {
+    input = [`{"op":"add","id":1}`, bad.text, `{"op":"add","id":2}`, ""].join("\n")
+    ended = run_command("d apply", input: input)
+    expect (ended.exit_code, ended.stdout) == (bad.exit_code, "added 1\n")
+    expect ended.stderr.starts_with("depot: line 2: ")
+    expect depot("list") == depot("get 1")
+  })
+}
+
+test "apply acknowledges a line at once, and holds nobody up while it waits" with scenarios {
+  with_store(() => {
+    process = start_command("d apply")
+    process.type_text(`{"op":"add","id":1}` + "\n" + `{"op":"delete",`)
+    expect becomes_true(1s, () => process.stdout() == "added 1\n")
+
+    expect depot("add 2") == "added 2\n"
+    process.type_text(`"id":2}` + "\n")
+    process.close_input()
+    expect process.wait_for_exit(1s) == 0 and process.stdout() == "added 1\ndeleted 2\n"
   })
 }

@@ -34,6 +34,8 @@ pub data Deletion { id: OrderId }
 
 pub type Edit = add(Order) | update(Update) | delete(Deletion)
 
+pub Edit is Json { tag = :member("op") }
+
 pub fn Edit.id(self) -> OrderId {
   match self {
     :add(order) => order.id
