@@ -1,0 +1,87 @@
+// The decisions of an index build, with no files in them. build_proofs.stet proves that they keep
+// an index right however edits and batches are interleaved.
+//
+// A value here is an order's text in the indexed field, or none if there's no such order.
+import bytes { Bytes }
+import ./orders { OrderId }
+
+pub type BatchSize = Int where it >= 1, "must be 1 or more"
+
+// The id of the last order that a stage has dealt with, or 0 at its start.
+pub type Position = Int where it >= 0
+
+// `added` counts the orders that have been added ahead of the scan since its last batch.
+pub data Scan { after: Position = 0, added: Size = 0 }
+
+// A build goes through these stages in order.
+pub type Progress =
+  | scanning(Scan)            // Listing the table's orders by id.
+  | merging(after: Position)  // Applying the side log by id.
+  | checking                  // Comparing the index with the table.
+  | ready
+
+pub Progress is Bytes { is_saved = true }
+
+// An order's record in the side log: the index has it under `listed`, and the table has `current`.
+pub data Move { listed: Text?, current: Text? }
+
+pub Move is Bytes { is_saved = true }
+
+// What to write for one order. Its index entry under `unlist` is removed, then one under `list` is
+// added, and its record in the side log becomes `logged`.
+pub data Effect { unlist: Text? = none, list: Text? = none, logged: Move? = none }
+
+// An edit takes the order's value from `before` to `after`. `logged` is its record in the side log.
+pub fn effect_of_edit(
+  progress: Progress,
+  id: OrderId,
+  before: Text?,
+  after: Text?,
+  logged: Move?,
+) -> Effect {
+  // Once the scan is over the side log only shrinks, so edits can't outrun the merge.
+  claim if progress is not :scanning(_) { result.logged is none }
+
+  // The scan will read this order later.
+  if progress is :scanning(scan) and id > scan.after { return Effect {} }
+
+  listed = if logged is some(earlier) { earlier.listed } else { before }
+  if listed == after { return Effect {} }
+  pending = Move { listed, current: after }
+  if progress is :scanning(_) { Effect { logged: pending } } else { effect_of_merge(pending) }
+}
+
+pub fn effect_of_scan(value: Str) -> Effect { Effect { list: value } }
+
+pub fn effect_of_merge(pending: Move) -> Effect {
+  Effect { unlist: pending.listed, list: pending.current }
+}
+
+// Returns the progress once a new order has been added to the table.
+pub fn Progress.after_add(self, id: OrderId) -> Progress {
+  if self is :scanning(scan) and id > scan.after {
+    return :scanning(Scan { ..scan, added: scan.added + 1 })
+  }
+
+  self
+}
+
+// Returns how many orders the next batch takes. A scan also takes as many as were added ahead of
+// it, so that it gains a whole batch each time, however fast they come.
+pub fn Progress.batch_limit(self, size: BatchSize) -> BatchSize {
+  added = if self is :scanning(scan) { scan.added } else { 0 }
+  size.checked_add(added) else Int.max_value()  // No table is that large, so this takes it all.
+}
+
+// `batch` has the ids that were scanned or merged. If it's under its limit, that stage is over.
+pub fn Progress.after_batch(self, batch: [OrderId], limit: BatchSize) -> Progress {
+  // No batch makes an index ready, since only the check may do that.
+  claim (result is :ready) == (self is :ready)
+
+  last = if batch.size < limit { none } else { batch.last() }
+  match self {
+    :scanning(_) => if last is some(id) { :scanning(Scan { after: id }) } else { :merging(0) }
+    :merging(_) => if last is some(id) { :merging(id) } else { :checking }
+    :checking | :ready => self
+  }
+}
