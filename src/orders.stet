@@ -18,6 +18,26 @@ pub Order is Bytes { is_saved = true }
 pub Order is Json
 pub Order is cli.Cli { id as "ID" }
 
+// The fields that can be searched and indexed. A code is saved in its index's keys, so it can't
+// change.
+pub table Field | code: Size {
+  tram          | 0
+  defect        | 1
+  status        | 2
+  mechanic      | 3
+  note          | 4
+}
+
+pub fn Order.value(self, field: Field) -> Str {
+  match field {
+    :tram => @tram
+    :defect => @defect
+    :status => @status
+    :mechanic => @mechanic
+    :note => @note
+  }
+}
+
 // A field that's none keeps its value.
 pub data Update {
   id: OrderId,

@@ -1,13 +1,17 @@
 // How the depot's data is laid out in the store.
 import bytes { Bytes }
 import io
-import ./orders { Order, OrderId }
+import ./build_rules { Effect, Move, Progress }
+import ./orders { Field, Order, OrderId }
 import ./storage/checksums { Damaged }
 import ./storage/entries { Key }
 import ./storage/store { Cursor, Transaction, View }
 
 // These numbers are saved in every key, so they can't change.
-const order_space = 1  // id -> Order
+const order_space = 1                                         // id -> Order
+const progress_space = 2                                      // a field's code -> Progress
+fn entry_space(field: Field) -> Size { 100 + field.code }     // (value, id) -> nothing
+fn side_log_space(field: Field) -> Size { 200 + field.code }  // id -> Move
 
 // A record passed its checksum and still can't be read, as if a newer version had written it.
 pub data UnknownRecord {}
@@ -18,6 +22,28 @@ pub UnknownRecord is Shown {
 
 fn decode<T: Bytes<bytes.Anywhere> + Owned>(saved: [u8]) -> T {
   bytes.try_decode<T>(saved) else fail UnknownRecord {}
+}
+
+fn id_in(key: Key) -> OrderId { OrderId.of(key.number) else fail UnknownRecord {} }
+
+fn whole_space(view: View, space: Size) -> Cursor {
+  view.range(Key { space }, Key { space: space + 1 })
+}
+
+// Returns the first `limit` records of a space whose ids are above `after`.
+fn batch_after<T: Bytes<bytes.Anywhere> + Owned>(
+  view: View,
+  space: Size,
+  after: Int,
+  limit: Int,
+) -> List<(OrderId, T)> {
+  var batch = List<(OrderId, T)>()
+  var cursor = view.range(Key { space, number: after }, Key { space: space + 1 })
+  while batch.size < limit and cursor.next() is some((key, saved)) {
+    if key.number > after { batch.push((id_in(key), decode<T>(saved))) }
+  }
+
+  batch
 }
 
 fn order_key(id: Int) -> Key { Key { space: order_space, number: id } }
@@ -40,6 +66,73 @@ pub Orders is Iterator {
   }
 }
 
-pub fn all_orders(view: View) -> Orders {
-  Orders { cursor: view.range(order_key(0), Key { space: order_space + 1 }) }
+pub fn all_orders(view: View) -> Orders { Orders { cursor: whole_space(view, order_space) } }
+
+pub fn orders_after(view: View, after: Int, limit: Int) -> List<Order> {
+  batch_after<Order>(view, order_space, after, limit).map(((_, found)) => found)
+}
+
+fn progress_key(field: Field) -> Key { Key { space: progress_space, number: field.code } }
+
+// Returns none if no build has been started for the field.
+pub fn progress(view: View, field: Field) -> Progress? {
+  decode<Progress>(try view.get(progress_key(field)))
+}
+
+pub fn set_progress(edit transaction: Transaction, field: Field, to: Progress) {
+  transaction.put(progress_key(field), bytes.encode(to))
+}
+
+pub data Index { field: Field, progress: Progress }
+
+// Returns every index, whether it's ready or not.
+pub fn indexes(view: View) -> List<Index> {
+  Field.all.filter_map(field => Index { field, progress: try progress(view, field) })
+}
+
+fn entry_key(field: Field, value: Str, id: Int) -> Key {
+  Key { space: entry_space(field), text: value, number: id }
+}
+
+// Reads an index's entries, by value and then by id.
+pub type Entries { cursor: Cursor }
+
+pub Entries is Iterator {
+  fn next(edit self) -> (Text, OrderId)? fails UnknownRecord | Damaged | io.Error {
+    (key, _) = try @cursor.next()
+    (key.text, id_in(key))
+  }
+}
+
+pub fn all_entries(view: View, field: Field) -> Entries {
+  Entries { cursor: whole_space(view, entry_space(field)) }
+}
+
+fn side_log_key(field: Field, id: OrderId) -> Key {
+  Key { space: side_log_space(field), number: id }
+}
+
+pub fn logged(view: View, field: Field, id: OrderId) -> Move? {
+  decode<Move>(try view.get(side_log_key(field, id)))
+}
+
+pub fn side_log_after(view: View, field: Field, after: Int, limit: Int) -> List<(OrderId, Move)> {
+  batch_after<Move>(view, side_log_space(field), after, limit)
+}
+
+// `was_logged` says whether the side log has a record for the order now.
+pub fn write_effect(
+  edit transaction: Transaction,
+  field: Field,
+  id: OrderId,
+  effect: Effect,
+  was_logged: Bool,
+) {
+  if effect.unlist is some(value) { transaction.remove(entry_key(field, value, id)) }
+  if effect.list is some(value) { transaction.put(entry_key(field, value, id), []) }
+  if effect.logged is some(pending) {
+    transaction.put(side_log_key(field, id), bytes.encode(pending))
+  } else if was_logged {
+    transaction.remove(side_log_key(field, id))
+  }
 }

@@ -1,0 +1,76 @@
+import system { FakeDisk }
+import ./build_rules { Move }
+import ./editing
+import ./orders { Deletion, Edit, Order, Update }
+import ./storage/store
+
+with Fs, Disk, FileInfo, FileControl = FakeDisk.new()
+
+// A small head makes a few orders enough to reach the segments.
+fn restart() -> Writer { store.open_writer("d", head_bytes: 150) }
+
+fn make(edit writer: Writer, edits: [Edit]) {
+  expect editing.save(edit writer, edits).refusal is none
+}
+
+fn add(id: OrderId, defect: Str) -> Edit { :add(Order { id, defect }) }
+
+fn update(id: OrderId, defect: Str) -> Edit {
+  :update(Update { id, tram: none, defect, status: none, mechanic: none, note: none })
+}
+
+fn delete(id: OrderId) -> Edit { :delete(Deletion { id }) }
+
+// Makes a store whose orders all have the defect A.
+fn with_orders(ids: [OrderId]) -> Writer {
+  store.create("d")
+  var writer = restart()
+  make(edit writer, ids.map(id => add(id, "A")))
+  writer
+}
+
+fn entries(field: Field = :defect) -> List<(Text, OrderId)> {
+  records.all_entries(store.open("d"), field).list()
+}
+
+fn side_log(field: Field = :defect) -> List<(OrderId, Move)> {
+  records.side_log_after(store.open("d"), field, 0, 1000)
+}
+
+test "edits during the scan are logged, and then merged with what was scanned" {
+  var writer = with_orders([1, 2, 4, 5, 6])
+  expect step(edit writer, :defect, 3) == :scanning(Scan { after: 4 })
+  make(edit writer, [update(1, "B"), delete(2), add(3, "C"), update(5, "D"), delete(6)])
+  expect entries() == [("A", 1), ("A", 2), ("A", 4)]
+  expect side_log().map(((id, _)) => id) == [1, 2, 3]
+
+  writer = restart()
+  expect step(edit writer, :defect, 3) == :merging(0)
+  expect step(edit writer, :defect, 1) == :merging(1)
+
+  // One of these has been merged and the other hasn't.
+  make(edit writer, [update(1, "E"), update(3, "F")])
+  expect step(edit writer, :defect, 3) == :checking
+  expect entries() == [("A", 4), ("D", 5), ("E", 1), ("F", 3)] and side_log().is_empty()
+}
+
+test "a build finishes though more than a batch is edited between any two steps" {
+  var writer = with_orders([1, 2, 3, 4, 5, 6, 1_000_000]), next_id = 7
+
+  // Seven orders take four batches of two. Eleven edits fall behind the scan, and take six more.
+  for steps in 1..=10 {
+    progress = step(edit writer, :defect, 2)
+    expect (progress is :scanning(_)) == (steps < 4) and (progress is :checking) == (steps == 10)
+    for _ in 0..5 {
+      make(edit writer, [add(next_id, "A"), update(next_id - 6, "changed for {next_id}")])
+      next_id += 1
+    }
+  }
+}
+
+test "the scan reaches the largest id" {
+  var writer = with_orders([Int.max_value()])
+  expect step(edit writer, :defect, 1) == :scanning(Scan { after: Int.max_value() })
+  expect step(edit writer, :defect, 1) == :merging(0)
+  expect entries() == [("A", Int.max_value())]
+}
