@@ -3,13 +3,23 @@
 // Each step saves its work and its progress in one change to the store. So a build can be killed
 // anywhere, any process can take the next step, and edits get their turns in between.
 import ./build_rules { BatchSize, Progress, Scan }
+import ./checking { Mismatch }
 import ./orders { Field, OrderId }
 import ./records
 import ./storage/store { Transaction, Writer }
 
 // Takes the build's next step, or starts it if the field has no index. Returns the new progress.
 pub fn step(edit writer: Writer, field: Field, size: BatchSize) -> Progress {
-  writer.change((edit transaction) => run_batch(edit transaction, field, size))
+  view = writer.latest()
+  if records.progress(view, field) is not some(:checking) {
+    return writer.change((edit transaction) => run_batch(edit transaction, field, size))
+  }
+
+  // Edits go on during the check. By now each one changes the index and the table together, so an
+  // index that matches in this view still matches when it's declared ready.
+  if not checking.matches_table(view, field) { fail Mismatch { field } }
+  writer.change((edit transaction) => records.set_progress(edit transaction, field, :ready))
+  :ready
 }
 
 fn run_batch(edit transaction: Transaction, field: Field, size: BatchSize) -> Progress {

@@ -1,5 +1,5 @@
 import system { FakeDisk }
-import ./build_rules { Move }
+import ./build_rules { Effect, Move }
 import ./editing
 import ./orders { Deletion, Edit, Order, Update }
 import ./storage/store
@@ -52,6 +52,7 @@ test "edits during the scan are logged, and then merged with what was scanned" {
   make(edit writer, [update(1, "E"), update(3, "F")])
   expect step(edit writer, :defect, 3) == :checking
   expect entries() == [("A", 4), ("D", 5), ("E", 1), ("F", 3)] and side_log().is_empty()
+  expect step(edit writer, :defect, 3) == :ready
 }
 
 test "a build finishes though more than a batch is edited between any two steps" {
@@ -73,4 +74,28 @@ test "the scan reaches the largest id" {
   expect step(edit writer, :defect, 1) == :scanning(Scan { after: Int.max_value() })
   expect step(edit writer, :defect, 1) == :merging(0)
   expect entries() == [("A", Int.max_value())]
+}
+
+test "an index that doesn't match the table is never declared ready" {
+  (id, tampering) = each(
+    (OrderId(2), Effect { unlist: "A" }),
+    (OrderId(2), Effect { list: "B" }),
+    (OrderId(2), Effect { unlist: "A", list: "B" }),
+    (OrderId(3), Effect { list: "A" }),
+  )
+
+  var writer = with_orders([1, 2])
+  while step(edit writer, :defect, 5) is not :checking {}
+  writer.change(
+    (edit transaction) => records.write_effect(
+      edit transaction,
+      :defect,
+      id,
+      tampering,
+      was_logged: false,
+    )
+  )
+
+  expect step(edit writer, :defect, 5) fails Mismatch { field: :defect }
+  expect records.progress(store.open("d"), :defect) == Progress.checking
 }

@@ -129,6 +129,12 @@ pub fn open_writer(folder: Path, head_bytes: Size = usual_head_bytes) -> Writer 
   Writer { transaction: Transaction { view: open(folder) }, head_bytes }
 }
 
+// Returns the store as it is now, without holding up other writers.
+pub fn Writer.latest(edit self) -> edit View fails Damaged | NoStore | io.Error {
+  @transaction.view.refresh()
+  @transaction.view
+}
+
 // Runs `work` on the latest state while other writers wait, and returns once its writes are
 // durable. If `work` fails, none of them is made.
 //
