@@ -108,6 +108,13 @@ pub fn all_entries(view: View, field: Field) -> Entries {
   Entries { cursor: whole_space(view, entry_space(field)) }
 }
 
+pub fn entries_under(view: View, field: Field, value: Str) -> Entries {
+  from view
+
+  next_value = "{value}\u{0}"  // No text sorts between this and `value`.
+  Entries { cursor: view.range(entry_key(field, value, 0), entry_key(field, next_value, 0)) }
+}
+
 fn side_log_key(field: Field, id: OrderId) -> Key {
   Key { space: side_log_space(field), number: id }
 }

@@ -1,0 +1,89 @@
+import system { FakeDisk }
+import ./building
+import ./editing
+import ./orders { Deletion, Edit, OrderId, Update }
+import ./storage/store
+
+with Fs, Disk, FileInfo, FileControl = FakeDisk.new()
+
+// Each of these begins with the one before it, which an index must not confuse.
+table Word | text: Str {
+  blank    | ""
+  short    | "A"
+  with_nul | "A\u{0}"
+  long     | "A\u{0}B"
+}
+
+type SmallId = Int where 1 <= it <= 6
+type SmallBatch = Int where 1 <= it <= 3
+
+// Gives an order a defect and a status, or deletes it. The model doesn't tell adds from updates.
+data Change { id: SmallId, values: (Word, Word)? }
+
+// Each round makes some edits, and then takes one step of a build.
+data Round { changes: List<Change>, builds_status: Bool, size: SmallBatch }
+
+fn edit_for(change: Change, exists: Bool) -> Edit? {
+  id = change.id
+  (defect, status) = change.values else return if exists { :delete(Deletion { id }) } else { none }
+  if not exists {
+    return :add(Order { id, defect: defect.text, status: status.text })
+  }
+
+  :update(Update {
+    id,
+    tram: none,
+    defect: defect.text,
+    status: status.text,
+    mechanic: none,
+    note: none,
+  })
+}
+
+fn expect_answers(model: Map<Int, (Word, Word)>, ready: Set<Field>) {
+  view = store.open("d")
+  for field in [Field.defect, :status] {
+    for word in Word.all {
+      expected =
+        model.filter((_, values) => word == if field is :defect { values.0 } else { values.1 })
+      var found = List<Int>()
+      source = find(view, field, word.text, order => found.push(order.id))
+      expect found == expected.keys().sorted()
+      expect (source is :index) == ready.has(field)
+    }
+  }
+}
+
+test "queries match a plain table at every point of two builds" (
+  first: (Word, Word),
+  rounds: List<Round>,
+) {
+  store.create("d")
+  var model = Map<Int, (Word, Word)>(), ready = Set<Field>()
+  var editor = store.open_writer("d", head_bytes: 300)
+  var builder = store.open_writer("d", head_bytes: 150)
+  filling = [1, 2, 4, 5].map(id => Change { id: SmallId(id), values: first })
+  for round in [Round { changes: filling, builds_status: false, size: 1 }] + rounds {
+    var edits = List<Edit>()
+    for change in round.changes {
+      edits.push(edit_for(change, model.has(change.id)) else continue)
+      if change.values is some(values) {
+        model[change.id] = values
+      } else {
+        model.swap_remove(change.id)
+      }
+    }
+
+    expect editing.save(edit editor, edits).saved == edits.size
+    field: Field = if round.builds_status { :status } else { :defect }
+    if building.step(edit builder, field, round.size) is :ready { ready.add(field) }
+    expect_answers(model, ready)
+  }
+
+  for field in [Field.defect, :status] {
+    while building.step(edit builder, field, 2) is not :ready {}
+    ready.add(field)
+  }
+
+  expect_answers(model, ready)
+}
