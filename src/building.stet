@@ -6,7 +6,12 @@ import ./build_rules { BatchSize, Progress, Scan }
 import ./checking { Mismatch }
 import ./orders { Field, OrderId }
 import ./records
-import ./storage/store { Transaction, Writer }
+import ./storage/store { Transaction, View, Writer }
+
+// Returns the fields whose builds have been started, and aren't ready.
+pub fn unfinished(view: View) -> List<Field> {
+  records.indexes(view).filter(index => index.progress is not :ready).map(index => index.field)
+}
 
 // Takes the build's next step, or starts it if the field has no index. Returns the new progress.
 pub fn step(edit writer: Writer, field: Field, size: BatchSize) -> Progress {

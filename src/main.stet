@@ -4,11 +4,15 @@
 import cli
 import io
 import json
+import ./build_rules { BatchSize }
+import ./building
+import ./checking { Mismatch }
 import ./edit_stream { InvalidLine }
 import ./editing
-import ./orders { Deletion, Edit, Order, OrderId, Refusal, Update }
-import ./records
-import ./storage/store { Writer }
+import ./orders { Deletion, Edit, Field, Order, OrderId, Refusal, Update }
+import ./queries
+import ./records { Index }
+import ./storage/store { View, Writer }
 
 // Keeps a tram depot's work orders in the folder DIR, and indexes them while edits go on.
 data Options { folder: cli.File, command: Command }
@@ -16,13 +20,28 @@ data Options { folder: cli.File, command: Command }
 Options is cli.Cli { folder as "DIR", command as "COMMAND" }
 
 type Command =
-  | init                 // make an empty store
-  | add(Order)           // add an order
-  | update(Update)       // change some of an order's fields
+  | init  // make an empty store
+  | add(Order)  // add an order
+  | update(Update)  // change some of an order's fields
   | delete(id: OrderId)  // delete an order
-  | apply                // make the edits on standard input, which has one in JSON on each line
-  | get(id: OrderId)     // print an order
-  | list                 // print every order
+  | apply  // make the edits on standard input, which has one in JSON on each line
+  | get(id: OrderId)  // print an order
+  | list  // print every order
+  | find(field: Field, value: Text, Find)  // print the orders that have a value in a field
+  | build(field: Field?, Build)  // build a field's index, or resume every unfinished build
+  | status  // print how far each index has got
+  | verify  // read the table, and compare each ready index with it
+
+data Find {
+  explain: Bool,  // say on standard error whether an index was used
+}
+
+data Build {
+  batch_size: BatchSize = 1000,  // orders to scan or merge in each step
+  steps: StepCount?,             // pause each build after this many steps
+}
+
+type StepCount = Int where it >= 1, "must be 1 or more"
 
 fn run(folder: Path, command: Command) {
   match command {
@@ -33,6 +52,10 @@ fn run(folder: Path, command: Command) {
     :apply => edit_from_input(folder)
     :get(id) => print_order(records.order(store.open(folder), id) else fail Refusal.missing(id))
     :list => for order in records.all_orders(store.open(folder)) { print_order(order) }
+    :find(field, value, options) => find(store.open(folder), field, value, options)
+    :build(field, options) => build(folder, field, options)
+    :status => print_status(store.open(folder))
+    :verify => verify(store.open(folder))
   }
 }
 
@@ -79,6 +102,58 @@ fn acknowledge(edits: [Edit]) {
   }
 
   io.write_stdout(lines)
+}
+
+fn find(view: View, field: Field, value: Str, options: Find) {
+  source = queries.find(view, field, value, print_order)
+  if options.explain { io.print_error("depot: read the {source.name}") }
+}
+
+fn build(folder: Path, named: Field?, options: Build) {
+  var writer = store.open_writer(folder)
+  fields: List<Field> = if named is some(field) {
+    [field]
+  } else {
+    building.unfinished(writer.latest())
+  }
+
+  for field in fields {
+    var steps = 1
+    while building.step(edit writer, field, options.batch_size) is not :ready
+        and steps != options.steps {
+      steps += 1
+    }
+  }
+
+  view = writer.latest()
+  for index in records.indexes(view) {
+    if fields.has(index.field) { print_index(view, index) }
+  }
+}
+
+fn print_status(view: View) {
+  for index in records.indexes(view) { print_index(view, index) }
+}
+
+fn print_index(view: View, index: Index) {
+  side_log = "{records.side_log_size(view, index.field)} in the side log"
+  stage = match index.progress {
+    :scanning(scan) => "scanned up to order {scan.after}, {side_log}"
+    :merging(_) => "merging, {side_log}"
+    :checking => "checking"
+    :ready => "ready"
+  }
+
+  Console.print("{index.field.name}: {stage}")
+}
+
+fn verify(view: View) {
+  Console.print("table: {records.all_orders(view).count().with_noun("order", "orders")}")
+  for index in records.indexes(view) {
+    if index.progress is not :ready { continue }
+    if not checking.matches_table(view, index.field) { fail Mismatch { field: index.field } }
+    Console.print("{index.field.name}: matches the table")
+  }
 }
 
 fn main() -> u8 {

@@ -111,3 +111,62 @@ test "apply acknowledges a line at once, and holds nobody up while it waits" wit
     expect process.wait_for_exit(1s) == 0 and process.stdout() == "added 1\ndeleted 2\n"
   })
 }
+
+fn add_orders(defects: [Str]) {
+  for position, defect in defects { _ = depot("add {position + 1} --defect {defect}") }
+}
+
+// Returns the ids that a query finds, and whether it read the index or the table.
+fn found(query: Str) -> Text {
+  ended = run_command("d find {query} --explain")
+  expect ended.exit_code == 0
+  ids = ended.stdout.lines().map(line => json.decode<Order>(line).id)
+  "{ids} from the {ended.stderr.trim_prefix("depot: read the ").trim()}"
+}
+
+test "a build resumes where it paused, and is used only once it's ready" with scenarios {
+  with_store(() => {
+    add_orders(["A", "B", "A", "A", "B"])
+    one_step = "build defect --batch-size 2 --steps 1"
+    expect depot("status") == "" and found("defect A") == "[1, 3, 4] from the table"
+    expect depot(one_step) == "defect: scanned up to order 2, 0 in the side log\n"
+
+    _ = depot("update 1 --defect B")
+    _ = depot("delete 2")
+    expect depot(one_step) == "defect: scanned up to order 4, 2 in the side log\n"
+    expect depot(one_step) == "defect: merging, 2 in the side log\n"
+    expect depot("build --steps 1") == "defect: checking\n"
+    expect found("defect B") == "[1, 5] from the table"
+    expect depot("verify") == "table: 4 orders\n"
+
+    expect depot("build") == "defect: ready\n" and depot("status") == "defect: ready\n"
+    expect found("defect A") == "[3, 4] from the index"
+    expect found("defect B") == "[1, 5] from the index"
+    expect found("defect C") == "[] from the index" and found("tram C") == "[] from the table"
+    expect depot("verify") == "table: 4 orders\ndefect: matches the table\n"
+    expect depot("build") == "" and depot("build defect") == "defect: ready\n"
+  })
+}
+
+test "each field can be indexed, even while the table is empty" with scenarios {
+  with_store(() => {
+    for field in Field.all {
+      expect depot("build {field.name}") == "{field.name}: ready\n"
+    }
+
+    for position, field in Field.all { _ = depot("add {position + 1} --{field.name} X") }
+    for position, field in Field.all {
+      expect found("{field.name} X") == "[{position + 1}] from the index"
+    }
+  })
+}
+
+test "a build refuses a field or a size that makes no sense" with scenarios {
+  with_store(() => {
+    for arguments in ["colour", "defect --batch-size 0", "defect --steps 0"] {
+      expect run_command("d build {arguments}").exit_code == 2
+    }
+
+    expect depot("status") == ""
+  })
+}

@@ -127,6 +127,12 @@ pub fn side_log_after(view: View, field: Field, after: Int, limit: Int) -> List<
   batch_after<Move>(view, side_log_space(field), after, limit)
 }
 
+pub fn side_log_size(view: View, field: Field) -> Int {
+  var size = 0, cursor = whole_space(view, side_log_space(field))
+  while cursor.next() is not none { size += 1 }
+  size
+}
+
 // `was_logged` says whether the side log has a record for the order now.
 pub fn write_effect(
   edit transaction: Transaction,
