@@ -1,5 +1,9 @@
 // These tests run the real main on a simulated machine.
-import server/scenarios { CommandResult, becomes_true, run_command, start_command, write_file }
+import tasks
+import server/scenarios {
+  CommandResult, becomes_true, check_all_or_nothing, check_concurrent, power_loss, run_command,
+  start_command, write_file,
+}
 
 // Runs a test's commands on a machine that has an empty store in d.
 fn with_store(scene: fn()) {
@@ -168,5 +172,123 @@ test "a build refuses a field or a size that makes no sense" with scenarios {
     }
 
     expect depot("status") == ""
+  })
+}
+
+// An edit this large doesn't fit in the head, so it writes a segment, and merges any earlier one.
+fn large_update(id: Int, defect: Str) -> Text {
+  `{"op":"update","id":`
+    + "{id}"
+    + `,"defect":"`
+    + defect
+    + `","note":"`
+    + "n".repeat(66_000)
+    + `"}`
+    + "\n"
+}
+
+// Leaves four orders in a segment, with the status index ready and the defect index half scanned.
+fn with_half_built_index(scene: fn()) {
+  with_store(() => {
+    add_orders(["A", "B", "A", "B"])
+    _ = depot("apply", large_update(4, "A"))
+    _ = depot("build status")
+    _ = depot("build defect --batch-size 2 --steps 1")
+    scene()
+  })
+}
+
+const reads: List<Text> = ["d find defect C", "d status", "d verify"]
+
+test "whatever fails, an edit is made whole or not at all" with scenarios {
+  set_time_limit(120s)
+  (command, input) =
+    each(("d update 1 --defect C --status done", Text("")), ("d apply", large_update(1, "C")))
+  with_half_built_index(() => check_all_or_nothing(command, input: input, reads: reads))
+}
+
+test "whatever fails, init leaves no store or an empty one" with scenarios {
+  scenarios.run(main, autostart: false, () => {
+    _ = simulate(() => run_command("d init"))
+    expect depot("init") == "" and depot("add 1") == "added 1\n"
+    power_loss()
+    expect depot("verify") == "table: 1 order\n"
+  })
+}
+
+// Commands that change the store in a single turn, or that read it.
+table Concurrent | arguments: Str {
+  add            | "d add 5 --defect C"
+  update         | "d update 3 --defect C"
+  delete         | "d delete 1"
+  large_update   | "d apply"
+  find           | "d find defect A"
+}
+
+test "two commands at once act as if one ran after the other" with scenarios {
+  set_time_limit(120s)
+  first = each(Concurrent.all)
+  second = each(Concurrent.update, Concurrent.large_update)
+  with_half_built_index(
+    () => check_concurrent(
+      first.arguments,
+      second.arguments,
+      reads: reads,
+      first_input: large_update(1, "C"),
+      second_input: large_update(1, "B"),
+    )
+  )
+}
+
+test "whatever fails, a build keeps its progress and then finishes" with scenarios {
+  set_time_limit(120s)
+  with_half_built_index(() => {
+    _ = depot("update 1 --defect B")
+    ended = simulate(() => run_command("d build --batch-size 1"))
+    power_loss()
+
+    stage = depot("status").lines()[0].trim_prefix("defect: ")
+    expect ended.exit_code != 0 or stage == "ready"
+    expect [
+      "scanned up to order 2, 1 in the side log",
+      "scanned up to order 3, 1 in the side log",
+      "scanned up to order 4, 1 in the side log",
+      "merging, 1 in the side log",
+      "merging, 0 in the side log",
+      "checking",
+      "ready",
+    ].has(stage)
+
+    expect found("defect A") == "[3, 4] from the {if stage == "ready" { "index" } else { "table" }}"
+    expect depot("build defect") == "defect: ready\n"
+    expect found("defect A") == "[3, 4] from the index"
+      and found("defect B") == "[1, 2] from the index"
+  })
+}
+
+test "whatever fails while two builders and three editors race, acknowledged edits are found"
+    with scenarios {
+  set_time_limit(120s)
+  with_half_built_index(() => {
+    commands = [
+      "update 1 --defect C",
+      "delete 2",
+      "add 5 --defect C",
+      "build --batch-size 1",
+      "build",
+    ]
+    ended = simulate(() => tasks.map_index(commands.size, at => run_command("d {commands[at]}")))
+    power_loss()
+
+    table = depot("list").lines().map(line => json.decode<Order>(line))
+    if ended[0].stdout != "" { expect table.has(Order { id: 1, defect: "C" }) }
+    if ended[1].stdout != "" { expect not table.any(order => order.id == 2) }
+    if ended[2].stdout != "" { expect table.has(Order { id: 5, defect: "C" }) }
+
+    expect depot("build defect") == "defect: ready\n"
+    for defect in ["A", "B", "C"] {
+      ids = table.filter(order => order.defect == defect).map(order => order.id)
+      expect found("defect {defect}") == "{ids} from the index"
+    }
   })
 }
