@@ -15,9 +15,11 @@ pub fn find<E>(view: View, field: Field, value: Str, visit: fn(Order) fails E) -
     return :table
   }
 
+  var table = records.all_orders(view)
   for (_, id) in records.entries_under(view, field, value) {
-    order = records.order(view, id) else panic("a ready index lists an order that doesn't exist")
-    if order.value(field) != value { panic("a ready index lists an order under another value") }
+    table.skip_to(id)
+    order = table.next() else panic("a ready index lists an order after the last one")
+    if order.id != id or order.value(field) != value { panic("a ready index has a stale entry") }
     visit(order)
   }
 

@@ -66,6 +66,10 @@ pub Orders is Iterator {
   }
 }
 
+// Skips the orders below `id`. For many ascending ids this is much quicker than looking each one
+// up, since neighbors share a block.
+pub fn Orders.skip_to(edit self, id: OrderId) { @cursor.skip_to(order_key(id)) }
+
 pub fn all_orders(view: View) -> Orders { Orders { cursor: whole_space(view, order_space) } }
 
 pub fn orders_after(view: View, after: Int, limit: Int) -> List<Order> {

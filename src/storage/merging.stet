@@ -8,20 +8,31 @@ type Source { pending: List<Entry>, segment: read Segment?, next_block: Size = 0
 // The sources run from the newest to the oldest.
 pub type Merge { sources: List<Source> }
 
-// Starts at the key `first`. `recent` has to start there too.
+// Starts at the key `first`.
 pub fn Merge.new(take recent: List<Entry>, oldest_first: [Segment], first: Key) -> Merge {
   from oldest_first
 
   recent.reverse()
-  var sources: List<Source> = [Source { pending: recent, segment: none }]
-  for segment in reverse oldest_first {
-    var source = Source { pending: [], segment, next_block: segment.block_for(first) }
-    source.refill()
-    source.pending.retain(entry => entry.key >= first)
-    sources.push(source)
-  }
+  var merge = Merge { sources: [Source { pending: recent, segment: none }] }
+  for segment in reverse oldest_first { merge.sources.push(Source { pending: [], segment }) }
+  merge.skip_to(first)
+  merge
+}
 
-  Merge { sources }
+// Drops the entries before `key`, without reading the blocks in between.
+pub fn Merge.skip_to(edit self, key: Key) {
+  for edit source in @sources {
+    source.drop_before(key)
+    if source.pending.is_empty() and source.segment is some(segment) {
+      source.next_block = max(source.next_block, segment.block_for(key))
+      source.refill()
+      source.drop_before(key)
+    }
+  }
+}
+
+fn Source.drop_before(edit self, key: Key) {
+  while @next_key() is some(next) and next < key { _ = @pending.pop() }
 }
 
 fn Source.refill(edit self) {

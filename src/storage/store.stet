@@ -105,6 +105,8 @@ pub fn View.range(self, first: Key, take until: Key) -> Cursor {
   Cursor { merge: Merge(recent, @segments, first), until }
 }
 
+pub fn Cursor.skip_to(edit self, key: Key) { @merge.skip_to(key) }
+
 pub fn Cursor.next(edit self) -> (Key, List<u8>)? {
   loop {
     Entry { key, value } = try @merge.next()

@@ -104,6 +104,10 @@ test "the store agrees with a plain map" (
     for number in 0..8 { expect view.get(key(number)) == model.get(number) }
     expected = model.filter((number, _) => first <= number < until).into_list().sorted()
     expect read_range(view, first, until) == expected
+
+    var cursor = view.range(key(0), key(until))
+    cursor.skip_to(key(first))
+    expect cursor.next().map(((found, value)) => (found.number, value)) == expected.first()
   }
 }
 
