@@ -16,3 +16,7 @@ order='{"id":17,"tram":"204","defect":"BRK-02","status":"","mechanic":"","note":
 expect_output "$order" get 17
 expect_output 'deleted 17' delete 17
 expect_output '' list
+
+# A group can share a store, so none of its files may be private to whoever made it.
+(umask 002 && "$PROGRAM" shared init)
+if ls -l shared | grep '^-' | grep -v '^-rw-rw-r--'; then exit 1; fi

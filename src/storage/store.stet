@@ -218,7 +218,15 @@ fn remove_unused_files(folder: Path, head: Head) {
 // Waiters for a lock aren't served in order, so a writer that makes change after change, as a build
 // does, could keep the others out. Whoever is next holds `queue.lock` while it waits, and that
 // stops the last writer from taking another turn first.
-fn take_turn(folder: Path) -> io.Lock {
-  _next = io.lock("{folder}/queue.lock")
-  io.lock("{folder}/writer.lock")
+fn take_turn(folder: Path) -> io.File {
+  _next = lock("{folder}/queue.lock")
+  lock("{folder}/writer.lock")
+}
+
+// The lock lasts until the file is dropped. `io.lock` would make a file that only its owner can
+// open, and mechanics may have accounts of their own.
+fn lock(path: Path) -> io.File {
+  file = io.open_to_write(path, durable: false)
+  file.lock()
+  file
 }
