@@ -1,4 +1,5 @@
 // Makes edits to the table, and passes each on to every index in the same change.
+import io
 import ./build_rules
 import ./orders { Edit, Order, OrderId, Refusal }
 import ./records { Index }
@@ -9,6 +10,8 @@ pub data Outcome { saved: Size, refusal: Refusal? }
 
 // Makes the edits in order, up to the first that's refused, as one change to the store.
 pub fn save(edit writer: Writer, edits: [Edit]) -> Outcome {
+  claim if succeeds { io.save returned _ and io.save never failed }
+
   writer.change((edit transaction) => {
     var indexes = records.indexes(transaction.view)
     for position, next in edits {

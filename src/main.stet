@@ -14,6 +14,11 @@ import ./queries
 import ./records { Index }
 import ./storage/store { View, Writer }
 
+// No command can make an index ready unless it has just been found to match the table.
+claim before records.set_progress(_, field, progress) {
+  progress is not :ready or last checking.matches_table(_, field) returned true
+}
+
 // Keeps a tram depot's work orders in the folder DIR, and indexes them while edits go on.
 data Options { folder: cli.File, command: Command }
 
@@ -84,6 +89,11 @@ fn edit_from_input(folder: Path) {
 }
 
 fn save_and_acknowledge(edit writer: Writer, edits: [Edit]) -> editing.Outcome {
+  // An edit is acknowledged only after the change that holds it has been saved.
+  claim before acknowledge(told) {
+    last editing.save(_, edits) returned saving and told == edits[..saving.saved]
+  }
+
   outcome = editing.save(edit writer, edits)
   acknowledge(edits[..outcome.saved])
   outcome

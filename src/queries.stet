@@ -7,6 +7,11 @@ pub type Source = index | table
 
 // Visits the matching orders by ascending id, and returns where it found them.
 pub fn find<E>(view: View, field: Field, value: Str, visit: fn(Order) fails E) -> Source {
+  // An index is read only if it's ready.
+  claim before records.entries_under(_, indexed, _) {
+    last records.progress(_, indexed) returned some(:ready)
+  }
+
   if records.progress(view, field) is not some(:ready) {
     for order in records.all_orders(view) {
       if order.value(field) == value { visit(order) }

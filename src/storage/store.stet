@@ -151,6 +151,9 @@ pub fn Writer.change<T: Owned, E>(edit self, work: fn(edit Transaction) -> T fai
 }
 
 fn View.commit(self, head_bytes: Size) {
+  // No segment is removed until a head that doesn't need it is durable.
+  claim before remove_unused_files(_, head) { last save_head(_, head) returned _ }
+
   recent = @recent.iter().map((key, value) => Entry { key, value })
   if saved_size(recent) <= head_bytes {
     return save_head(@folder, Head { segments: references(@segments), recent })
