@@ -1,12 +1,17 @@
 // Reads edits from lines of JSON, in groups that can share one sync.
 import io
 import json
+import system
 import ./orders { Edit }
 
 pub data InvalidLine { line_number: Int, problem: json.Error }
 
 pub InvalidLine is Shown {
-  fn text(self) -> LogLine { "line {@line_number}: {@problem}" }
+  fn text(self) -> LogLine {
+    // The parser sees each line alone, so where it names one, it's always line 1.
+    problem: Text = "{@problem}"
+    "line {@line_number}: {system.unquoted_line(problem.trim_prefix("line 1: "))}"
+  }
 }
 
 // `invalid` is the line that came right after the edits, if it wasn't one.

@@ -98,7 +98,7 @@ test "apply stops at a bad line, and keeps the edits before it" with scenarios {
     input = [`{"op":"add","id":1}`, bad.text, `{"op":"add","id":2}`, ""].join("\n")
     ended = run_command("d apply", input: input)
     expect (ended.exit_code, ended.stdout) == (bad.exit_code, "added 1\n")
-    expect ended.stderr.starts_with("depot: line 2: ")
+    expect ended.stderr.starts_with("depot: line 2: ") and not ended.stderr.contains("line 1")
     expect depot("list") == depot("get 1")
   })
 }
