@@ -14,3 +14,23 @@
 5. A build that was stopped resumes from its saved progress.
 6. Edits go on during a build, and the build finishes however steadily they come.
 7. A damaged file is reported, and is never taken for an empty one or read as other data.
+
+## Other rules
+- An order's number is a whole number from 1 to 2^63 - 1. It can be used again after a delete.
+- A field that `add` isn't given is empty, and one that `update` isn't given keeps its value.
+- `find` compares exactly, so case and spaces count. The empty text is a value like any other.
+- `apply` stops at the first line that's refused or invalid, which includes a blank line or an
+  unknown field. The edits before it are kept and acknowledged.
+- An edit that wasn't acknowledged is there whole or not at all. A query may see one an instant
+  before it's synced.
+- A query reads the store as it was when the query began, and never waits for a writer. Writers
+  wait for each other with no time limit.
+- `init` on an existing store, and `build` on a ready index, succeed and change no data. An index
+  can't be dropped.
+- `--batch-size` and `--steps` apply to one run, and aren't saved with the build.
+- Orders that are added ahead of a paused scan all join its next batch. After a million such adds,
+  that batch holds up edits for a second or two, and takes about 450 MB.
+- The final check is one step, which keeps the field's values in memory, and starts again if it's
+  killed. If it finds a mismatch, `build` exits with 3, and queries keep reading the table.
+- The store's folder is its own. A file there that's named like a segment, and isn't in use, is
+  removed.
