@@ -177,14 +177,7 @@ test "a build refuses a field or a size that makes no sense" with scenarios {
 
 // An edit this large doesn't fit in the head, so it writes a segment, and merges any earlier one.
 fn large_update(id: Int, defect: Str) -> Text {
-  `{"op":"update","id":`
-    + "{id}"
-    + `,"defect":"`
-    + defect
-    + `","note":"`
-    + "n".repeat(66_000)
-    + `"}`
-    + "\n"
+  "\{\"op\":\"update\",\"id\":{id},\"defect\":\"{defect}\",\"note\":\"{"n".repeat(66_000)}\"}\n"
 }
 
 // Leaves four orders in a segment, with the status index ready and the defect index half scanned.
