@@ -19,7 +19,7 @@ claim before records.set_progress(_, field, progress) {
   progress is not :ready or last checking.matches_table(_, field) returned true
 }
 
-// No command can get around that function's rule about when an edit is acknowledged.
+// Every acknowledgment is made by `save_and_acknowledge`, so its claim covers them all.
 claim never uses acknowledge except [save_and_acknowledge]
 
 // Keeps a tram depot's work orders in the folder DIR, and indexes them while edits go on.
