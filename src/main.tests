@@ -1,9 +1,10 @@
 // These tests run the real main on a simulated machine.
 import tasks
 import server/scenarios {
-  CommandResult, becomes_true, check_all_or_nothing, check_concurrent, power_loss, run_command,
-  start_command, write_file,
+  CommandResult, becomes_true, check_all_or_nothing, check_concurrent, main_host, power_loss,
+  run_command, start_command, write_file,
 }
+import ./build_rules { Effect }
 
 // Runs a test's commands on a machine that has an empty store in d.
 fn with_store(scene: fn()) {
@@ -172,6 +173,45 @@ test "a build refuses a field or a size that makes no sense" with scenarios {
     }
 
     expect depot("status") == ""
+  })
+}
+
+// Changes an order's index entries and not the table, as only a bug could.
+fn tamper(field: Field, id: OrderId, effect: Effect) {
+  main_host().run_function(() => {
+    var writer = store.open_writer("d")
+    writer.change((edit transaction) => {
+      records.write_effect(edit transaction, field, id, effect, was_logged: false)
+    })
+  })
+}
+
+test "verify reports an index that doesn't match the table" with scenarios {
+  (id, tampering) = each(
+    (OrderId(2), Effect { unlist: "A" }),
+    (OrderId(2), Effect { list: "B" }),
+    (OrderId(2), Effect { unlist: "A", list: "B" }),
+    (OrderId(3), Effect { list: "A" }),
+  )
+
+  with_store(() => {
+    add_orders(["A", "A"])
+    for field in ["tram", "defect"] { _ = depot("build {field}") }
+    tamper(:defect, id, tampering)
+    expect run_command("d verify") == CommandResult {
+      ..failure(3, "the index on defect doesn't match the table"),
+      stdout: "table: 2 orders\ntram: matches the table\n",
+    }
+  })
+}
+
+test "a build that finds a mismatch reports it, and queries keep reading the table" with scenarios {
+  with_store(() => {
+    add_orders(["A", "A"])
+    expect depot("build defect --steps 2") == "defect: checking\n"
+    tamper(:defect, 2, Effect { unlist: "A" })
+    expect run_command("d build") == failure(3, "the index on defect doesn't match the table")
+    expect depot("status") == "defect: checking\n" and found("defect A") == "[1, 2] from the table"
   })
 }
 

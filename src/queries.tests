@@ -1,4 +1,8 @@
+import io
+import sim
 import system { FakeDisk }
+import tasks
+import ./build_rules { Effect }
 import ./building
 import ./editing
 import ./orders { Deletion, Edit, OrderId, Update }
@@ -86,4 +90,41 @@ test "queries match a plain table at every point of two builds" (
   }
 
   expect_answers(model, ready)
+}
+
+// The table has order 2 with the defect A, and orders 4 and 6 with B.
+table StaleEntry    | id: OrderId {
+  changed_order     | 2
+  deleted_order     | 3
+  after_every_order | 7
+}
+
+test "a query stops at an index entry that the table doesn't bear out" {
+  stale = each(StaleEntry.all)
+  store.create("d")
+  var writer = store.open_writer("d")
+  orders = [
+    Order { id: 2, defect: "A" },
+    Order { id: 4, defect: "B" },
+    Order { id: 6, defect: "B" },
+  ]
+  _ = editing.save(edit writer, orders.map(order => :add(order)))
+  while building.step(edit writer, :defect, 5) is not :ready {}
+  writer.change((edit transaction) => {
+    records.write_effect(
+      edit transaction,
+      :defect,
+      stale.id,
+      Effect { list: "B" },
+      was_logged: false,
+    )
+  })
+
+  sim.allow_panics(1)
+  expect tasks.isolated(() => {
+    find(store.open("d"), :defect, "B", order => io.append_lines("found", "{order.id}\n"))
+  }) fails tasks.StopReport { reason: :panic, .. }
+
+  // Only the orders before that entry have been given out.
+  expect Fs.files.get("found")?.utf8() == if stale is :after_every_order { "4\n6\n" } else { none }
 }
