@@ -166,6 +166,56 @@ test "each field can be indexed, even while the table is empty" with scenarios {
   })
 }
 
+// Returns the options that give each field a value of its own, as in --tram old-tram.
+fn every_field(prefix: Str) -> Text {
+  Field.all.map(field => "--{field.name} {prefix}-{field.name}").join(" ")
+}
+
+fn every_index(stage: Str) -> Text { Field.all.map(field => "{field.name}: {stage}\n").join("") }
+
+test "builds on every field at once each have their own side log" with scenarios {
+  with_store(() => {
+    for id in 1..=6 { _ = depot("add {id} {every_field("old")}") }
+    for field in Field.all { _ = depot("build {field.name} --batch-size 6 --steps 1") }
+
+    // Each field has one edit to itself, and they all share one.
+    for position, field in Field.all { _ = depot("update {position + 1} --{field.name} own") }
+    _ = depot("update 6 {every_field("new")}")
+    expect depot("status") == every_index("scanned up to order 6, 2 in the side log")
+    expect depot("build --steps 1") == every_index("merging, 2 in the side log")
+    expect depot("build") == every_index("ready")
+
+    for position, field in Field.all {
+      unchanged = [1, 2, 3, 4, 5].filter(id => id != position + 1)
+      expect found("{field.name} old-{field.name}") == "{unchanged} from the index"
+      expect found("{field.name} own") == "[{position + 1}] from the index"
+      expect found("{field.name} new-{field.name}") == "[6] from the index"
+    }
+  })
+}
+
+test "build resumes the unfinished builds at any stage, or just the one that it names"
+    with scenarios {
+  with_store(() => {
+    add_orders(["A", "B", "A"])
+    _ = depot("build tram --batch-size 2 --steps 1")
+    _ = depot("build status --steps 1")
+    _ = depot("build mechanic --steps 2")
+    _ = depot("build note --steps 1")
+
+    expect depot("build note") == "note: ready\n"
+    expect depot("status").lines() == [
+      "tram: scanned up to order 2, 0 in the side log",
+      "status: merging, 0 in the side log",
+      "mechanic: checking",
+      "note: ready",
+    ]
+
+    expect depot("build") == "tram: ready\nstatus: ready\nmechanic: ready\n"
+    expect depot("status") == "tram: ready\nstatus: ready\nmechanic: ready\nnote: ready\n"
+  })
+}
+
 test "a build refuses a field or a size that makes no sense" with scenarios {
   with_store(() => {
     for arguments in ["colour", "defect --batch-size 0", "defect --steps 0"] {
