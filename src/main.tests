@@ -375,3 +375,55 @@ test "whatever fails while two builders and three editors race, acknowledged edi
     }
   })
 }
+
+// The first version of the program wrote these two stores, and every later one has to read them. So
+// never write them again: if the layout has to change, the program has to convert them.
+//
+// Each had orders 1 to 3, with every field "old". Its builds were started, and then order 2 became
+// "new", order 3 was deleted and order 4 was added as "old". One has a segment under its head.
+const built_store = embed "golden/built/"
+const building_store = embed "golden/building/"
+
+fn expect_golden_orders() {
+  expect depot("list").lines().map(line => json.decode<Order>(line))
+    == [(OrderId(1), "old"), (OrderId(2), "new"), (OrderId(4), "old")].map(((id, age)) => Order {
+      id,
+      tram: "{age}-tram",
+      defect: "{age}-defect",
+      status: "{age}-status",
+      mechanic: "{age}-mechanic",
+      note: "{age}-note",
+    })
+
+  for field in Field.all {
+    expect found("{field.name} old-{field.name}") == "[1, 4] from the index"
+    expect found("{field.name} new-{field.name}") == "[2] from the index"
+  }
+
+  expect depot("verify") == "table: 3 orders\n" + every_index("matches the table")
+}
+
+test "the indexes that the first version built can still be read" with scenarios {
+  with_store(() => {
+    for (name, contents) in built_store { write_file("d/{name}", contents) }
+    expect depot("status") == every_index("ready").replace("mechanic: ready", "mechanic: checking")
+    expect depot("build") == "mechanic: ready\n"
+    expect_golden_orders()
+  })
+}
+
+test "the builds that the first version began can still be resumed" with scenarios {
+  with_store(() => {
+    for (name, contents) in building_store { write_file("d/{name}", contents) }
+    expect depot("status").lines() == [
+      "tram: scanned up to order 3, 2 in the side log",
+      "defect: scanned up to order 3, 2 in the side log",
+      "status: merging, 2 in the side log",
+      "mechanic: scanned up to order 3, 2 in the side log",
+      "note: merging, 1 in the side log",
+    ]
+
+    expect depot("build") == every_index("ready")
+    expect_golden_orders()
+  })
+}
