@@ -32,5 +32,5 @@
   that batch holds up edits for a second or two, and takes about 450 MB.
 - The final check is one step, which keeps the field's values in memory, and starts again if it's
   killed. If it finds a mismatch, `build` exits with 3, and queries keep reading the table.
-- The store's folder is its own. A file there that's named like a segment, and isn't in use, is
-  removed.
+- The store's folder is its own. Whenever a segment is written, what a killed writer left half
+  written is removed, and so is any file that's named like a segment and isn't in use.

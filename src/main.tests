@@ -290,6 +290,20 @@ test "whatever fails, an edit is made whole or not at all" with scenarios {
   with_half_built_index(() => check_all_or_nothing(command, input: input, reads: reads))
 }
 
+// Removals aren't synced, so a power cut can bring an unused file back until the segment after.
+test "after a kill or a disk failure, the next segment clears away what was left" with scenarios {
+  set_time_limit(120s)
+  with_store(() => {
+    add_orders(["A"])
+    _ = depot("apply", large_update(1, "B"))
+    _ = simulate(except: [:power_loss], () => run_command("d apply", input: large_update(1, "C")))
+    _ = depot("apply", large_update(1, "D"))
+
+    names = main_host().run_function(() => io.list_names("d"))
+    expect names[0].ends_with(".segment") and names[1..] == ["head", "queue.lock", "writer.lock"]
+  })
+}
+
 test "whatever fails, init leaves no store or an empty one" with scenarios {
   scenarios.run(main, autostart: false, () => {
     _ = simulate(() => run_command("d init"))

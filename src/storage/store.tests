@@ -64,6 +64,33 @@ test "writers at the same time lose none of each other's changes" {
   expect open("d").get(key(1))?.size == 6
 }
 
+test "a writer that makes change after change doesn't keep another out" {
+  create("d")
+  (_, turns_before) = simulate(
+    only: [],
+    () => tasks.all(
+      () => {
+        var busy = open_writer("d")
+        for turn in 1..=20 {
+          busy.change((edit transaction) => {
+            _ = tasks.sleep(1s)
+            transaction.put(key(1), [u8(turn)])
+          })
+        }
+      },
+      () => {
+        // This arrives in the middle of the third turn, and so is next.
+        while open("d").get(key(1)) != [2] { _ = tasks.sleep(10ms) }
+        _ = tasks.sleep(500ms)
+        var waiting = open_writer("d")
+        waiting.change((edit transaction) => transaction.view.get(key(1)))
+      },
+    ),
+  )
+
+  expect turns_before == [3]
+}
+
 fn segment_names() -> List<Text> {
   io.list_names("d").filter(name => name.ends_with(".segment"))
 }
@@ -136,4 +163,15 @@ test "a store that has lost a file isn't taken for an empty one" {
   io.save("d/000001.segment", "")
   io.remove("d/head")
   expect create("d") fails Damaged { file: "d/head" }
+}
+
+test "what a killed writer left is removed with the next segment, and other files stay" {
+  create("d")
+  _ = file_changes.create_temp("d")
+  io.save("d/000009.segment", "written, but never listed in a head")
+  io.save("d/notes.txt", "someone else's")
+
+  var writer = open_writer("d", head_bytes: 0)
+  writer.change((edit transaction) => transaction.put(key(0), [0]))
+  expect io.list_names("d") == ["000001.segment", "head", "notes.txt", "queue.lock", "writer.lock"]
 }
