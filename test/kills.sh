@@ -1,50 +1,133 @@
 #!/bin/sh
-# Kills a real build and a real editor, over and over, and checks the store after each restart.
+# Kills a real editor and a real build, in each of its stages, and checks the store after each kill.
+# It waits for each process to get where it should be killed, so no kill depends on good timing.
 set -eu
 export LC_ALL=C
 
 depot() { "$PROGRAM" orders "$@"; }
-ids() { sed 's/^{"id":\([0-9]*\),.*/\1/'; }
-scanned() { depot status | awk '/scanned/ { print $6 + 0; next } { print 999999 }'; }
+fail() { echo "$1"; exit 1; }
+
+editor='' builder=''
+trap 'kill -9 $editor $builder 2> /dev/null || true; wait' EXIT
+
+wait_until() {
+  deadline=$(($(date +%s) + 30))
+  until "$@"; do [ "$(date +%s)" -lt "$deadline" ] || fail "gave up waiting for: $*"; done
+}
+
+# Fails unless it's the kill that ends the process.
+kill_running() {
+  kill -9 "$1"
+  status=0
+  wait "$1" 2> /dev/null || status=$?
+  [ "$status" -eq 137 ] || fail "a process ended by itself, with $status"
+}
+
+# Each round has its own orders, which are spread over the table on both sides of the scan. The
+# editor deletes a third of them and keeps updating the rest, with the edit's number as the note.
+start_editor() {
+  : > acknowledged
+  awk -v round="$1" 'BEGIN {
+    for (i = 0; i < 10000000; i++) {
+      id = (i * 7919 % 10000) * 10 + round
+      if (id % 3 == 0 && i >= 10000) continue
+      edits++
+      if (id % 3 == 0) printf "{\"op\":\"delete\",\"id\":%d}\n", id
+      else printf "{\"op\":\"update\",\"id\":%d,\"defect\":\"NEW\",\"note\":\"%d\"}\n", id, edits
+    }
+  }' | "$PROGRAM" orders apply > acknowledged &
+  editor=$!
+  wait_until grep -q deleted acknowledged
+}
+
+kill_editor() {
+  kill_running "$editor"
+  editor=''
+
+  # A kill can cut the last acknowledgment short, so only whole lines count.
+  head -n "$(wc -l < acknowledged)" acknowledged > whole_lines
+  grep -q updated whole_lines && grep -q deleted whole_lines || fail 'nothing was acknowledged'
+  awk '{ print $1, $2, NR }' whole_lines >> expected
+  expect_acknowledged_edits
+}
+
+# Checks the edits of every round so far.
+expect_acknowledged_edits() {
+  depot list | tr -d '"}' | awk -F '[:,]' '{ print $2, $NF }' > notes
+  awk '
+    FILENAME == "notes" { note[$1] = $2 + 0; next }
+    $1 == "deleted" ? $2 in note : note[$2] < $3 { print "this was lost: " $0; exit 1 }
+  ' notes expected
+}
+
+# Prints a number that rises as the build gets on with the stage, and fails in any other stage.
+progress_in() {
+  depot status | awk -v stage="$1" '
+    index($2, stage) != 1 { exit 1 }
+    { print stage == "scanned" ? $6 + 0 : -$3 }'
+}
+
+has_passed() { seen=$(progress_in "$1") && [ "$seen" -gt "$2" ]; }
+
+kill_during() {
+  stage=$1 round=$2
+  before=$(progress_in "$stage")
+  "$PROGRAM" orders build --batch-size 1 > /dev/null &
+  builder=$!
+  start_editor "$round"
+  wait_until has_passed "$stage" "$before"
+  sleep "0.0$round"
+  kill_running "$builder"
+  builder=''
+  kill_editor
+
+  after=$(progress_in "$stage") || fail "the kill missed its stage: $(depot status)"
+  [ "$after" -ge "$seen" ] || fail "the build went back to: $(depot status)"
+}
+
+has_read_some_orders() { [ "$(awk '/^rchar/ { print $2 }' "/proc/$builder/io")" -gt 1000000 ]; }
+is_waiting_for_turn() { ! flock -n orders/queue.lock true; }
+
+# This holds the writers' lock meanwhile, so that the build can't end before the kill.
+kill_check_when() {
+  exec 9< orders/writer.lock
+  flock 9
+  "$PROGRAM" orders build > /dev/null 9<&- &
+  builder=$!
+  wait_until "$1"
+  kill_running "$builder"
+  builder=''
+  exec 9<&-
+
+  [ "$(depot status)" = 'defect: checking' ] || fail "after a killed check: $(depot status)"
+  depot find defect NEW --explain 2>&1 > /dev/null | grep -q 'read the table'
+}
 
 depot init
 seq 100000 | sed 's/.*/{"op":"add","id":&,"defect":"OLD"}/' | depot apply > /dev/null
-depot build defect --batch-size 100 --steps 1 > /dev/null
+depot build defect --batch-size 50000 --steps 1 > /dev/null
+for round in 1 2 3 4; do kill_during scanned "$round"; done
 
-for round in 1 2 3 4 5 6 7 8 9; do
-  # Each round has its own orders, which are spread over the table on both sides of the scan.
-  awk -v round="$round" 'BEGIN {
-    for (i = 0; i < 10000; i++) {
-      id = (i * 7919 % 10000) * 10 + round
-      if (i % 3 == 0) printf "{\"op\":\"delete\",\"id\":%d}\n", id
-      else printf "{\"op\":\"update\",\"id\":%d,\"defect\":\"NEW\"}\n", id
-    }
-  }' > edits
+# These fill the side log. No round edits them, so only the merge can take them out.
+seq 10 10 50000 | sed 's/.*/{"op":"update","id":&,"defect":"LOGGED"}/' | depot apply > /dev/null
+depot build --batch-size 100000 --steps 1 > /dev/null
+for round in 5 6 7 8; do kill_during merging "$round"; done
 
-  before=$(scanned)
-  "$PROGRAM" orders build --batch-size 100 > /dev/null &
-  builder=$!
-  "$PROGRAM" orders apply < edits > "acknowledged$round" &
-  editor=$!
-  sleep "0.0$round"
-  kill -9 "$builder" "$editor" 2> /dev/null || true
-  wait
+depot build --batch-size 100000 --steps 1 > /dev/null
+kill_check_when has_read_some_orders
+start_editor 9
+kill_editor
+kill_check_when is_waiting_for_turn
 
-  [ "$(scanned)" -ge "$before" ] || { echo "the build went back from order $before"; exit 1; }
-done
-
-[ "$(depot build defect)" = 'defect: ready' ]
+[ "$(depot build)" = 'defect: ready' ]
+expect_acknowledged_edits
 depot verify > /dev/null
 depot list > table
-for defect in OLD NEW; do
-  depot find defect "$defect" > "$defect"
+for defect in OLD NEW LOGGED; do
+  depot find defect "$defect" --explain > "$defect" 2> source
+  grep -q 'read the index' source
   grep "\"defect\":\"$defect\"" table | cmp - "$defect"
 done
 
-# A kill can cut the last acknowledgment short, so only whole lines count.
-for file in acknowledged?; do head -n "$(wc -l < "$file")" "$file"; done > acknowledged
-sed -n 's/^updated //p' acknowledged | sort > updated
-sed -n 's/^deleted //p' acknowledged | sort > deleted
-[ -z "$(ids < NEW | sort | comm -13 - updated)" ] || { echo 'an update was lost'; exit 1; }
-[ -z "$(ids < table | sort | comm -12 - deleted)" ] || { echo 'a delete was lost'; exit 1; }
-echo "$(wc -l < acknowledged) edits were acknowledged"
+[ "$(wc -l < LOGGED)" -eq 5000 ] || fail 'an edit in the side log was lost'
+echo "$(wc -l < expected) edits were acknowledged"
