@@ -5,6 +5,7 @@ import ./build_rules { Effect, Move, Progress }
 import ./orders { Field, Order, OrderId }
 import ./storage/checksums { Damaged }
 import ./storage/entries { Key }
+import ./storage/model { Contents, Older, reads_agree }
 import ./storage/store { Cursor, Transaction, View }
 
 // These numbers are saved in every key, so they can't change.
@@ -12,6 +13,57 @@ const order_space = 1                                         // id -> Order
 const progress_space = 2                                      // a field's code -> Progress
 fn entry_space(field: Field) -> Size { 100 + field.code }     // (value, id) -> nothing
 fn side_log_space(field: Field) -> Size { 200 + field.code }  // id -> Move
+
+// What the store holds, in the depot's terms.
+spec fn record_in<T: Bytes<bytes.Anywhere> + Owned>(contents: Contents, key: Key) -> T? {
+  bytes.try_decode<T>(try contents.get(key))
+}
+
+pub spec fn order_in(contents: Contents, id: OrderId) -> Order? {
+  record_in<Order>(contents, order_key(id))
+}
+
+pub spec fn progress_in(contents: Contents, field: Field) -> Progress? {
+  record_in<Progress>(contents, progress_key(field))
+}
+
+pub spec fn logged_in(contents: Contents, field: Field, id: OrderId) -> Move? {
+  record_in<Move>(contents, side_log_key(field, id))
+}
+
+pub spec fn is_listed_in(contents: Contents, field: Field, text: Text, id: OrderId) -> Bool {
+  contents.get(entry_key(field, text, id)) is not none
+}
+
+// These say which records a write leaves alone.
+pub spec fn same_orders(was: Contents, now: Contents) -> Bool {
+  every id: OrderId { order_in(now, id) == order_in(was, id) }
+}
+
+pub spec fn same_progress(was: Contents, now: Contents) -> Bool {
+  every field: Field { progress_in(now, field) == progress_in(was, field) }
+}
+
+// An order's entries in one index, and its record in that index's side log.
+pub spec fn same_listing(was: Contents, now: Contents, field: Field, id: OrderId) -> Bool {
+  logged_in(now, field, id) == logged_in(was, field, id) and every text: Text {
+    is_listed_in(now, field, text, id) == is_listed_in(was, field, text, id)
+  }
+}
+
+pub spec fn same_index(was: Contents, now: Contents, field: Field) -> Bool {
+  every id: OrderId { same_listing(was, now, field, id) }
+}
+
+pub spec fn are_indexes_of(listed: [Index], contents: Contents) -> Bool {
+  (every index in listed { progress_in(contents, index.field) == index.progress })
+    and (every i in 0..listed.size {
+      every j in 0..i { listed[i].field != listed[j].field }
+    })
+    and every field: Field {
+      progress_in(contents, field) is none or any index in listed { index.field == field }
+    }
+}
 
 // A record passed its checksum and still can't be read, as if a newer version had written it.
 pub data UnknownRecord {}
@@ -48,9 +100,24 @@ fn batch_after<T: Bytes<bytes.Anywhere> + Owned>(
 
 fn order_key(id: Int) -> Key { Key { space: order_space, number: id } }
 
-pub fn order(view: View, id: OrderId) -> Order? { decode<Order>(try view.get(order_key(id))) }
+pub fn order(view: View, id: OrderId) -> Order? {
+  claim every older: Older {
+    if succeeds and reads_agree(older) { result == order_in(view.contents(older), id) }
+  }
+
+  decode<Order>(try view.get(order_key(id)))
+}
 
 pub fn set_order(edit transaction: Transaction, id: OrderId, to: Order?) {
+  claim every older: Older {
+    (was, now) = (old transaction.contents(older), transaction.contents(older))
+    same_progress(was, now)
+      and (every field: Field { same_index(was, now, field) })
+      and every other: OrderId {
+        order_in(now, other) == if other == id { to } else { order_in(was, other) }
+      }
+  }
+
   match to {
     some(present) => transaction.put(order_key(id), bytes.encode(present))
     none => transaction.remove(order_key(id))
@@ -80,10 +147,22 @@ fn progress_key(field: Field) -> Key { Key { space: progress_space, number: fiel
 
 // Returns none if no build has been started for the field.
 pub fn progress(view: View, field: Field) -> Progress? {
+  claim every older: Older {
+    if succeeds and reads_agree(older) { result == progress_in(view.contents(older), field) }
+  }
+
   decode<Progress>(try view.get(progress_key(field)))
 }
 
 pub fn set_progress(edit transaction: Transaction, field: Field, to: Progress) {
+  claim every older: Older {
+    (was, now) = (old transaction.contents(older), transaction.contents(older))
+    same_orders(was, now) and every other: Field {
+      same_index(was, now, other)
+        and progress_in(now, other) == if other == field { to } else { progress_in(was, other) }
+    }
+  }
+
   transaction.put(progress_key(field), bytes.encode(to))
 }
 
@@ -91,6 +170,10 @@ pub data Index { field: Field, progress: Progress }
 
 // Returns every index, whether it's ready or not.
 pub fn indexes(view: View) -> List<Index> {
+  claim every older: Older {
+    if succeeds and reads_agree(older) { are_indexes_of(result, view.contents(older)) }
+  }
+
   Field.all.filter_map(field => Index { field, progress: try progress(view, field) })
 }
 
@@ -124,6 +207,10 @@ fn side_log_key(field: Field, id: OrderId) -> Key {
 }
 
 pub fn logged(view: View, field: Field, id: OrderId) -> Move? {
+  claim every older: Older {
+    if succeeds and reads_agree(older) { result == logged_in(view.contents(older), field, id) }
+  }
+
   decode<Move>(try view.get(side_log_key(field, id)))
 }
 
@@ -145,6 +232,30 @@ pub fn write_effect(
   effect: Effect,
   was_logged: Bool,
 ) {
+  // The order's entries and its side log record become what the effect says.
+  claim every older: Older {
+    (was, now) = (old transaction.contents(older), transaction.contents(older))
+    every text: Text {
+      is_listed_in(now, field, text, id)
+        == (effect.list == text or (is_listed_in(was, field, text, id) and effect.unlist != text))
+    }
+  }
+
+  claim every older: Older {
+    if was_logged or logged_in(old transaction.contents(older), field, id) is none {
+      logged_in(transaction.contents(older), field, id) == effect.logged
+    }
+  }
+
+  // Nothing else changes, so no two indexes share a record.
+  claim every older: Older {
+    (was, now) = (old transaction.contents(older), transaction.contents(older))
+    same_orders(was, now)
+      and same_progress(was, now)
+      and (every other: Field { other == field or same_index(was, now, other) })
+      and every other: OrderId { other == id or same_listing(was, now, field, other) }
+  }
+
   if effect.unlist is some(value) { transaction.remove(entry_key(field, value, id)) }
   if effect.list is some(value) { transaction.put(entry_key(field, value, id), []) }
   if effect.logged is some(pending) {

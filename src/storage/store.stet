@@ -10,6 +10,7 @@ import sorted { SortedMap }
 import ./checksums { Damaged, seal, unseal }
 import ./entries { Entry, Key }
 import ./merging { Merge }
+import ./model { Contents, Older, is_written }
 import ./segments { Segment }
 
 // Every change rewrites the head, so its entries move to a segment once they're larger than this.
@@ -28,6 +29,9 @@ Head is Bytes { is_saved = true }
 
 // The store as it was at one moment. Other processes' later changes don't show in it.
 pub type View { folder: Path, segments: List<Segment>, recent: SortedMap<Key, List<u8>?> }
+  claim @recent.is_valid()
+
+pub spec fn View.contents(self, older: Older) -> Contents { Contents { recent: @recent, older } }
 
 // Makes an empty store, unless the folder has one already.
 pub fn create(folder: Path) {
@@ -118,11 +122,23 @@ pub fn Cursor.next(edit self) -> (Key, List<u8>)? {
 // The writes of one change. Its `view` shows them at once, and nobody else sees them until it ends.
 pub type Transaction { pub readonly view: View }
 
+pub spec fn Transaction.contents(self, older: Older) -> Contents { @view.contents(older) }
+
 pub fn Transaction.put(edit self, take key: Key, take value: List<u8>) {
+  claim every older: Older {
+    is_written(old @contents(older), @contents(older), old key, some(old value))
+  }
+
   _ = @view.recent.put(key, some(value))
 }
 
-pub fn Transaction.remove(edit self, take key: Key) { _ = @view.recent.put(key, none) }
+pub fn Transaction.remove(edit self, take key: Key) {
+  claim every older: Older {
+    is_written(old @contents(older), @contents(older), old key, none)
+  }
+
+  _ = @view.recent.put(key, none)
+}
 
 // One process's handle for changing the store.
 pub type Writer { transaction: Transaction, head_bytes: Size }
