@@ -14,7 +14,7 @@ pub data Watched { id: OrderId, text: Text, value: Text?, logged: Move?, is_list
 // The index lists the order under its value, and under no other text.
 spec fn is_exact(order: Watched) -> Bool { order.is_listed == (order.value == order.text) }
 
-spec fn is_in_step(progress: Progress, order: Watched) -> Bool {
+pub spec fn is_in_step(progress: Progress, order: Watched) -> Bool {
   if progress is :scanning(scan) and order.id > scan.after {
     return not order.is_listed and order.logged is none
   }

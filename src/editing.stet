@@ -1,8 +1,10 @@
 // Makes edits to the table, and passes each on to every index in the same change.
 import io
 import ./build_rules
-import ./orders { Edit, Order, OrderId, Refusal }
-import ./records { Index }
+import ./invariant { is_in_step, same_stages, would_be_in_step }
+import ./orders { Edit, Field, Order, OrderId, Refusal, after_edits }
+import ./records { Index, are_indexes_of, only_changes_index, order_in, progress_in, same_orders }
+import ./storage/model { Older, reads_agree }
 import ./storage/store { Transaction, Writer }
 
 // The first `saved` edits are durable. If there's a refusal, it's of the one after them.
@@ -11,27 +13,135 @@ pub data Outcome { saved: Size, refusal: Refusal? }
 // Makes the edits in order, up to the first that's refused, as one change to the store.
 pub fn save(edit writer: Writer, edits: [Edit]) -> Outcome {
   claim if succeeds { io.save returned _ and io.save never failed }
+  claim if succeeds {
+    apply_all.calls.size == 1 and last apply_all(_, edits) returned result
+  }
 
-  writer.change((edit transaction) => {
-    var indexes = records.indexes(transaction.view)
-    for position, next in edits {
-      apply(edit transaction, edit indexes, next) catch Refusal(refusal) {
-        return Outcome { saved: position, refusal }
+  writer.change((edit transaction) => apply_all(edit transaction, edits))
+}
+
+fn apply_all(edit transaction: Transaction, edits: [Edit]) -> Outcome {
+  claim if succeeds {
+    result.saved <= edits.size and (result.refusal is none) == (result.saved == edits.size)
+  }
+
+  // The table gets the edits that are reported as saved, and no other change.
+  claim every older: Older {
+    (was, now) = (old transaction.contents(older), transaction.contents(older))
+    if succeeds and reads_agree(older) {
+      every id: OrderId {
+        order_in(now, id) == after_edits(edits[..result.saved], id, order_in(was, id))
+      }
+    }
+  }
+
+  // Every index keeps up with them, and every build stays where it was.
+  claim every older: Older {
+    (was, now) = (old transaction.contents(older), transaction.contents(older))
+    if succeeds and reads_agree(older) {
+      same_stages(was, now) and if is_in_step(was) { is_in_step(now) }
+    }
+  }
+
+  spec start = transaction.view
+  var indexes = records.indexes(transaction.view)
+  for position, next in edits {
+    invariant every older: Older {
+      (was, now) = (start.contents(older), transaction.contents(older))
+      if reads_agree(older) {
+        are_indexes_of(indexes, now)
+          and same_stages(was, now)
+          and (if is_in_step(was) { is_in_step(now) })
+          and every id: OrderId {
+            order_in(now, id) == after_edits(edits[..position], id, order_in(was, id))
+          }
       }
     }
 
-    Outcome { saved: edits.size, refusal: none }
-  })
+    apply(edit transaction, edit indexes, next) catch Refusal(refusal) {
+      return Outcome { saved: position, refusal }
+    }
+  }
+
+  Outcome { saved: edits.size, refusal: none }
 }
 
 fn apply(edit transaction: Transaction, edit indexes: [Index], requested: Edit) {
+  // A refusal has to come before any write, since the change goes on to be saved.
+  claim if fails Refusal(_) { identical(transaction, old transaction) }
+  claim every older: Older {
+    (was, now) = (old transaction.contents(older), transaction.contents(older))
+    if succeeds and reads_agree(older) and are_indexes_of(old indexes, was) {
+      are_indexes_of(indexes, now)
+        and same_stages(was, now)
+        and (if is_in_step(was) { is_in_step(now) })
+        and every id: OrderId {
+          order_in(now, id)
+            == if id == requested.id() {
+              requested.asked_for(order_in(was, id))
+            } else {
+              order_in(was, id)
+            }
+        }
+    }
+  }
+
+  // An edit is refused only if it adds an order that the table has, or changes one that it hasn't.
+  claim every older: Older {
+    exists = order_in(old transaction.contents(older), requested.id()) is not none
+    if reads_agree(older) and (succeeds or fails Refusal(_)) {
+      fails == ((requested is :add(_)) == exists)
+    }
+  }
+
   id = requested.id()
   before = records.order(transaction.view, id)
-
-  // A refusal has to come before any write, since the change goes on to be saved.
   after = requested.apply_to(before)
+  pass_on_to_all(edit transaction, edit indexes, id, before, after)
   records.set_order(edit transaction, id, after)
-  for edit index in indexes { pass_on(edit transaction, edit index, id, before, after) }
+}
+
+fn pass_on_to_all(
+  edit transaction: Transaction,
+  edit indexes: [Index],
+  id: OrderId,
+  before: Order?,
+  after: Order?,
+) {
+  claim every older: Older {
+    (was, now) = (old transaction.contents(older), transaction.contents(older))
+    if succeeds and reads_agree(older) and are_indexes_of(old indexes, was) {
+      same_orders(was, now)
+        and same_stages(was, now)
+        and are_indexes_of(indexes, now)
+        and every field: Field {
+          if would_be_in_step(was, field, id, before) { would_be_in_step(now, field, id, after) }
+        }
+    }
+  }
+
+  spec start = transaction.view
+  spec listed = indexes
+  for at, edit index in indexes {
+    invariant indexes.size == listed.size
+      and every i in 0..listed.size { indexes[i].field == listed[i].field }
+    invariant every older: Older {
+      (was, now) = (start.contents(older), transaction.contents(older))
+      if reads_agree(older) and are_indexes_of(listed, was) {
+        same_orders(was, now)
+          and same_stages(was, now)
+          and are_indexes_of(indexes, now)
+          and every field: Field {
+            if would_be_in_step(was, field, id, before) {
+              is_waiting = any i in at..listed.size { listed[i].field == field }
+              would_be_in_step(now, field, id, if is_waiting { before } else { after })
+            }
+          }
+      }
+    }
+
+    pass_on(edit transaction, edit index, id, before, after)
+  }
 }
 
 fn pass_on(
@@ -41,6 +151,23 @@ fn pass_on(
   before: Order?,
   after: Order?,
 ) {
+  claim index.field == old index.field
+  claim every older: Older {
+    (was, now) = (old transaction.contents(older), transaction.contents(older))
+    if succeeds { only_changes_index(was, now, index.field) }
+  }
+
+  claim every older: Older {
+    (was, now) = (old transaction.contents(older), transaction.contents(older))
+    if succeeds and reads_agree(older) and progress_in(was, index.field) == old index.progress {
+      progress_in(now, index.field) == index.progress
+        and same_stages(was, now)
+        and if would_be_in_step(was, index.field, id, before) {
+          would_be_in_step(now, index.field, id, after)
+        }
+    }
+  }
+
   field = index.field
   logged = if index.progress is :ready { none } else { records.logged(transaction.view, field, id) }
   effect = build_rules.effect_of_edit(

@@ -75,12 +75,38 @@ pub Refusal is Shown {
   }
 }
 
+// What the order `id` should be after the edits, if it was `start` and none is refused.
+pub spec fn after_edits(edits: [Edit], id: OrderId, start: Order?) -> Order? {
+  last = edits.last() else return start
+  before = after_edits(edits[..edits.size - 1], id, start)
+  if last.id() == id { last.asked_for(before) } else { before }
+}
+
+pub spec fn Edit.asked_for(self, before: Order?) -> Order? {
+  match self {
+    :add(order) => order
+    :delete(_) => none
+    :update(update) => {
+      was = try before
+      Order {
+        id: update.id,
+        tram: update.tram else was.tram,
+        defect: update.defect else was.defect,
+        status: update.status else was.status,
+        mechanic: update.mechanic else was.mechanic,
+        note: update.note else was.note,
+      }
+    }
+  }
+}
+
 // Returns what the table should hold under the edit's id, given what it holds now.
 pub fn Edit.apply_to(self, before: Order?) -> Order? {
   // An add never overwrites an order, and an update never brings a deleted one back.
   claim fails == ((self is :add(_)) == (before is not none))
   claim if succeeds { (result is none) == (self is :delete(_)) }
   claim if succeeds and result is some(after) { after.id == @id() }
+  claim if succeeds { result == @asked_for(before) }
 
   match self {
     :add(order) => if before is none { order } else { fail Refusal.exists(order.id) }

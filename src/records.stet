@@ -55,6 +55,21 @@ pub spec fn same_index(was: Contents, now: Contents, field: Field) -> Bool {
   every id: OrderId { same_listing(was, now, field, id) }
 }
 
+pub spec fn only_sets_order(was: Contents, now: Contents, id: OrderId, to: Order?) -> Bool {
+  same_progress(was, now)
+    and (every field: Field { same_index(was, now, field) })
+    and every other: OrderId {
+      order_in(now, other) == if other == id { to } else { order_in(was, other) }
+    }
+}
+
+pub spec fn only_changes_index(was: Contents, now: Contents, field: Field) -> Bool {
+  same_orders(was, now) and every other: Field {
+    other == field
+      or (same_index(was, now, other) and progress_in(now, other) == progress_in(was, other))
+  }
+}
+
 pub spec fn are_indexes_of(listed: [Index], contents: Contents) -> Bool {
   (every index in listed { progress_in(contents, index.field) == index.progress })
     and (every i in 0..listed.size {
@@ -110,12 +125,7 @@ pub fn order(view: View, id: OrderId) -> Order? {
 
 pub fn set_order(edit transaction: Transaction, id: OrderId, to: Order?) {
   claim every older: Older {
-    (was, now) = (old transaction.contents(older), transaction.contents(older))
-    same_progress(was, now)
-      and (every field: Field { same_index(was, now, field) })
-      and every other: OrderId {
-        order_in(now, other) == if other == id { to } else { order_in(was, other) }
-      }
+    only_sets_order(old transaction.contents(older), transaction.contents(older), id, to)
   }
 
   match to {
