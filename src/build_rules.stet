@@ -73,6 +73,16 @@ pub fn Progress.batch_limit(self, size: BatchSize) -> BatchSize {
   size.checked_add(added) else Int.max_value()  // No table is that large, so this takes it all.
 }
 
+// Whether this is further on than `earlier`.
+pub spec fn Progress.is_past(self, earlier: Progress) -> Bool {
+  match (earlier, self) {
+    (:scanning(was), :scanning(now)) => now.after > was.after
+    (:merging(was), :merging(now)) => now > was
+    (:scanning(_), _) | (:merging(_), :checking | :ready) | (:checking, :ready) => true
+    else => false
+  }
+}
+
 // `batch` has the ids that were scanned or merged. If it's under its limit, that stage is over.
 pub fn Progress.after_batch(self, batch: [OrderId], limit: BatchSize) -> Progress {
   // No batch makes an index ready, since only the check may do that.

@@ -2,10 +2,12 @@
 //
 // Each step saves its work and its progress in one change to the store. So a build can be killed
 // anywhere, any process can take the next step, and edits get their turns in between.
-import ./build_rules { BatchSize, Progress, Scan }
+import ./build_rules { BatchSize, Position, Progress, Scan }
 import ./checking { Mismatch }
+import ./invariant { is_in_step, is_in_step_at, stage_in }
 import ./orders { Field, OrderId }
-import ./records
+import ./records { logged_in, only_changes_index, progress_in, reached }
+import ./storage/model { Contents, Older, reads_agree }
 import ./storage/store { Transaction, View, Writer }
 
 // Returns the fields whose builds have been started, and aren't ready.
@@ -23,15 +25,52 @@ pub fn step(edit writer: Writer, field: Field, size: BatchSize) -> Progress {
   // Edits go on during the check. By now each one changes the index and the table together, so an
   // index that matches in this view still matches when it's declared ready.
   if not checking.matches_table(view, field) { fail Mismatch { field } }
-  writer.change((edit transaction) => records.set_progress(edit transaction, field, :ready))
+  writer.change((edit transaction) => mark_ready(edit transaction, field))
   :ready
 }
 
+// Whether one field's build has been saved at `progress`, with nothing else changed or put out of
+// step.
+spec fn has_saved(was: Contents, now: Contents, field: Field, progress: Progress) -> Bool {
+  progress_in(now, field) == progress
+    and only_changes_index(was, now, field)
+    and if is_in_step(was) { is_in_step(now) }
+}
+
+fn mark_ready(edit transaction: Transaction, field: Field) {
+  claim every older: Older {
+    if succeeds and reads_agree(older) {
+      has_saved(old transaction.contents(older), transaction.contents(older), field, :ready)
+    }
+  }
+
+  // Another builder may have got here first.
+  if records.progress(transaction.view, field) is not some(:checking | :ready) {
+    panic("a build went back to an earlier stage")
+  }
+
+  records.set_progress(edit transaction, field, :ready)
+}
+
 fn run_batch(edit transaction: Transaction, field: Field, size: BatchSize) -> Progress {
+  claim every older: Older {
+    if succeeds and reads_agree(older) {
+      has_saved(old transaction.contents(older), transaction.contents(older), field, result)
+    }
+  }
+
+  // A batch always moves on from the saved progress, unless the merge is over.
+  claim every older: Older {
+    saved = stage_in(old transaction.contents(older), field)
+    if succeeds and reads_agree(older) {
+      if saved is :checking | :ready { result == saved } else { result.is_past(saved) }
+    }
+  }
+
   progress = records.progress(transaction.view, field) else Progress.scanning(Scan {})
   limit = progress.batch_limit(size)
   batch = match progress {
-    :scanning(scan) => scan_batch(edit transaction, field, scan.after, limit)
+    :scanning(scan) => scan_batch(edit transaction, field, scan, limit)
     :merging(after) => merge_batch(edit transaction, field, after, limit)
     :checking | :ready => return progress
   }
@@ -41,29 +80,89 @@ fn run_batch(edit transaction: Transaction, field: Field, size: BatchSize) -> Pr
   next
 }
 
+// Whether a batch's writes are those that take the field's build from `start` to `next`.
+spec fn has_advanced(
+  was: Contents,
+  now: Contents,
+  field: Field,
+  start: Progress,
+  next: Progress,
+) -> Bool {
+  only_changes_index(was, now, field)
+    and next.is_past(start)
+    and if is_in_step_at(was, field, start) { is_in_step_at(now, field, next) }
+}
+
 fn scan_batch(
   edit transaction: Transaction,
   field: Field,
-  after: Int,
+  scan: Scan,
   limit: BatchSize,
 ) -> List<OrderId> {
-  batch = records.orders_after(transaction.view, after, limit)
-  for order in batch {
-    effect = build_rules.effect_of_scan(order.value(field))
-    records.write_effect(edit transaction, field, order.id, effect, was_logged: false)
+  claim every older: Older {
+    (was, now) = (old transaction.contents(older), transaction.contents(older))
+    if succeeds and reads_agree(older) {
+      has_advanced(
+        was,
+        now,
+        field,
+        :scanning(scan),
+        Progress.scanning(scan).after_batch(result, limit),
+      )
+    }
   }
 
-  batch.map(order => order.id)
+  spec start = transaction.view
+  batch = records.orders_after(transaction.view, scan.after, limit)
+  for at, (id, order) in batch {
+    invariant every older: Older {
+      (was, now) = (start.contents(older), transaction.contents(older))
+      only_changes_index(was, now, field)
+        and if reads_agree(older) and is_in_step_at(was, field, :scanning(scan)) {
+          is_in_step_at(now, field, :scanning(Scan { after: reached(batch, at, scan.after) }))
+        }
+    }
+
+    effect = build_rules.effect_of_scan(order.value(field))
+    records.write_effect(edit transaction, field, id, effect, was_logged: false)
+  }
+
+  batch.map(((id, _)) => id)
 }
 
 fn merge_batch(
   edit transaction: Transaction,
   field: Field,
-  after: Int,
+  after: Position,
   limit: BatchSize,
 ) -> List<OrderId> {
+  claim every older: Older {
+    (was, now) = (old transaction.contents(older), transaction.contents(older))
+    if succeeds and reads_agree(older) {
+      has_advanced(
+        was,
+        now,
+        field,
+        :merging(after),
+        Progress.merging(after).after_batch(result, limit),
+      )
+    }
+  }
+
+  spec start = transaction.view
   batch = records.side_log_after(transaction.view, field, after, limit)
-  for (id, pending) in batch {
+  for at, (id, pending) in batch {
+    invariant every older: Older {
+      (was, now) = (start.contents(older), transaction.contents(older))
+      done = reached(batch, at, after)
+      only_changes_index(was, now, field)
+        and if reads_agree(older) and is_in_step_at(was, field, :merging(after)) {
+          is_in_step_at(now, field, :merging(done)) and every later: OrderId {
+            if later > done { logged_in(now, field, later) == logged_in(was, field, later) }
+          }
+        }
+    }
+
     effect = build_rules.effect_of_merge(pending)
     records.write_effect(edit transaction, field, id, effect, was_logged: true)
   }

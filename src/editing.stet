@@ -168,6 +168,7 @@ fn pass_on(
     }
   }
 
+  spec start = transaction.view
   field = index.field
   logged = if index.progress is :ready { none } else { records.logged(transaction.view, field, id) }
   effect = build_rules.effect_of_edit(
@@ -178,6 +179,16 @@ fn pass_on(
     logged,
   )
   records.write_effect(edit transaction, field, id, effect, was_logged: logged is not none)
+
+  // This step keeps the proof quick.
+  prove every older: Older {
+    (was, now) = (start.contents(older), transaction.contents(older))
+    if reads_agree(older)
+        and progress_in(was, field) == index.progress
+        and would_be_in_step(was, field, id, before) {
+      would_be_in_step(now, field, id, after)
+    }
+  }
 
   if before is none and index.progress is :scanning(_) {
     index.progress = index.progress.after_add(id)

@@ -1,7 +1,7 @@
 // How the depot's data is laid out in the store.
 import bytes { Bytes }
 import io
-import ./build_rules { Effect, Move, Progress }
+import ./build_rules { Effect, Move, Position, Progress }
 import ./orders { Field, Order, OrderId }
 import ./storage/checksums { Damaged }
 import ./storage/entries { Key }
@@ -97,17 +97,82 @@ fn whole_space(view: View, space: Size) -> Cursor {
   view.range(Key { space }, Key { space: space + 1 })
 }
 
+// The id that a batch has got to after its first `count` records, if it began after the id `after`.
+pub spec fn reached<T: Exact>(batch: [(OrderId, T)], count: Int, after: Position) -> Position {
+  if 1 <= count <= batch.size { batch[count - 1].0 } else { after }
+}
+
+// Whether `batch` has a space's next records after the id `after`, in order and with none skipped.
+spec fn are_next<T: Bytes<bytes.Anywhere> + Owned>(
+  batch: [(OrderId, T)],
+  contents: Contents,
+  space: Size,
+  after: Position,
+) -> Bool {
+  every at in 0..batch.size {
+    (id, record) = batch[at]
+    id > reached(batch, at, after)
+      and identical(record_in<T>(contents, Key { space, number: id }), some(record))
+      and every skipped: OrderId {
+        if reached(batch, at, after) < skipped < id {
+          contents.get(Key { space, number: skipped }) is none
+        }
+      }
+  }
+}
+
+// A batch that's under its limit has to reach the end of the space.
+spec fn is_batch<T: Bytes<bytes.Anywhere> + Owned>(
+  batch: [(OrderId, T)],
+  contents: Contents,
+  space: Size,
+  after: Position,
+  limit: Int,
+) -> Bool {
+  are_next<T>(batch, contents, space, after) and every id: OrderId {
+    if batch.size < limit and id > reached(batch, batch.size, after) {
+      contents.get(Key { space, number: id }) is none
+    }
+  }
+}
+
 // Returns the first `limit` records of a space whose ids are above `after`.
 fn batch_after<T: Bytes<bytes.Anywhere> + Owned>(
   view: View,
   space: Size,
-  after: Int,
+  after: Position,
   limit: Int,
 ) -> List<(OrderId, T)> {
+  claim if succeeds { result.size <= max(limit, 0) }
+  claim every older: Older {
+    if succeeds and reads_agree(older) {
+      is_batch<T>(result, view.contents(older), space, after, limit)
+    }
+  }
+
   var batch = List<(OrderId, T)>()
   var cursor = view.range(Key { space, number: after }, Key { space: space + 1 })
   while batch.size < limit and cursor.next() is some((key, saved)) {
-    if key.number > after { batch.push((id_in(key), decode<T>(saved))) }
+    spec last = reached(batch, batch.size, after)
+
+    invariant batch.size <= max(limit, 0)
+    invariant every older: Older { identical(cursor.contents(older), view.contents(older)) }
+    invariant every older: Older {
+      if reads_agree(older) {
+        are_next<T>(batch, view.contents(older), space, after) and every id: OrderId {
+          at = Key { space, number: id }
+          if id > last {
+            cursor.ahead.has(at) or view.contents(older).get(at) is none
+          } else {
+            id <= after or not cursor.ahead.has(at)
+          }
+        }
+      }
+    }
+
+    if key.number <= after { continue }
+    if key.space != space or key.text != "" { fail UnknownRecord {} }
+    batch.push((id_in(key), decode<T>(saved)))
   }
 
   batch
@@ -149,8 +214,8 @@ pub fn Orders.skip_to(edit self, id: OrderId) { @cursor.skip_to(order_key(id)) }
 
 pub fn all_orders(view: View) -> Orders { Orders { cursor: whole_space(view, order_space) } }
 
-pub fn orders_after(view: View, after: Int, limit: Int) -> List<Order> {
-  batch_after<Order>(view, order_space, after, limit).map(((_, found)) => found)
+pub fn orders_after(view: View, after: Position, limit: Int) -> List<(OrderId, Order)> {
+  batch_after<Order>(view, order_space, after, limit)
 }
 
 fn progress_key(field: Field) -> Key { Key { space: progress_space, number: field.code } }
@@ -224,7 +289,12 @@ pub fn logged(view: View, field: Field, id: OrderId) -> Move? {
   decode<Move>(try view.get(side_log_key(field, id)))
 }
 
-pub fn side_log_after(view: View, field: Field, after: Int, limit: Int) -> List<(OrderId, Move)> {
+pub fn side_log_after(
+  view: View,
+  field: Field,
+  after: Position,
+  limit: Int,
+) -> List<(OrderId, Move)> {
   batch_after<Move>(view, side_log_space(field), after, limit)
 }
 

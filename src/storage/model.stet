@@ -22,7 +22,26 @@ pub spec fn is_written(was: Contents, now: Contents, key: Key, value: List<u8>?)
   now.get(key) == value and every other: Key { other == key or now.get(other) == was.get(other) }
 }
 
+// The keys that a cursor has yet to reach: those from `first` up to `until` that are after `last`.
+pub spec data Ahead { first: Key, until: Key, last: Key? = none }
+
+pub spec fn Ahead.has(self, key: Key) -> Bool {
+  @first <= key and key < @until and if @last is some(last) { key > last }
+}
+
+// Whether `found` is the least key ahead with its value, or is none because there's no such key.
+pub spec fn Contents.has_next(self, ahead: Ahead, found: (Key, List<u8>)?) -> Bool {
+  opaque
+  (key, value) = found else return every other: Key { not ahead.has(other) or @get(other) is none }
+  ahead.has(key) and @get(key) == value and every other: Key {
+    if ahead.has(other) and other < key { @get(other) is none }
+  }
+}
+
 // Whether every read so far has given what the plain map would.
 pub spec fn reads_agree(older: Older) -> Bool {
-  every store.View.get(view, key) returned value { value == view.contents(older).get(key) }
+  (every store.View.get(view, key) returned value { value == view.contents(older).get(key) })
+    and every store.next_present(_, _, recent, ahead) returned found {
+      Contents { recent, older }.has_next(ahead, found)
+    }
 }

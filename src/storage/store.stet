@@ -10,7 +10,7 @@ import sorted { SortedMap }
 import ./checksums { Damaged, seal, unseal }
 import ./entries { Entry, Key }
 import ./merging { Merge }
-import ./model { Contents, Older, is_written }
+import ./model { Ahead, Contents, Older, is_written, reads_agree }
 import ./segments { Segment }
 
 // Every change rewrites the head, so its entries move to a segment once they're larger than this.
@@ -99,22 +99,69 @@ pub fn View.get(self, key: Key) -> List<u8>? {
 }
 
 // Reads a range of keys in order, a block at a time.
-pub type Cursor { merge: Merge, until: Key }
+pub type Cursor {
+  merge: Merge,
+  until: Key,
+  recent: ProofOnly<SortedMap<Key, List<u8>?>>,
+  pub readonly ahead: ProofOnly<Ahead>,
+}
+
+pub spec fn Cursor.contents(self, older: Older) -> Contents { Contents { recent: @recent, older } }
 
 // Returns a cursor for the keys from `first` up to, but not including, `until`.
 pub fn View.range(self, first: Key, take until: Key) -> Cursor {
   from self
+  claim if succeeds { result.ahead == Ahead { first, until: old until } }
+  claim every older: Older {
+    if succeeds { identical(result.contents(older), @contents(older)) }
+  }
 
   recent = @recent.iter().at_least(first).less_than(until).map((key, value) => Entry { key, value })
-  Cursor { merge: Merge(recent, @segments, first), until }
+  Cursor {
+    ahead: proof_only(Ahead { first, until }),
+    recent: proof_only(@recent),
+    merge: Merge(recent, @segments, first),
+    until,
+  }
 }
 
-pub fn Cursor.skip_to(edit self, key: Key) { @merge.skip_to(key) }
+pub fn Cursor.skip_to(edit self, key: Key) {
+  claim every older: Older { identical(@contents(older), old @contents(older)) }
+  claim if succeeds {
+    every other: Key {
+      @ahead.has(other) == ((old @ahead).has(other) and other >= key)
+    }
+  }
+
+  @merge.skip_to(key)
+  @ahead = proof_only(if key > @ahead.first { Ahead { ..@ahead, first: key } } else { @ahead })
+}
 
 pub fn Cursor.next(edit self) -> (Key, List<u8>)? {
+  claim every older: Older { identical(@contents(older), old @contents(older)) }
+  claim if succeeds {
+    @ahead == if result is some((key, _)) { Ahead { ..old @ahead, last: key } } else { old @ahead }
+  }
+
+  claim every older: Older {
+    if succeeds and reads_agree(older) { @contents(older).has_next(old @ahead, result) }
+  }
+
+  found = try next_present(edit @merge, @until, @recent, @ahead)
+  @ahead = proof_only(Ahead { ..@ahead, last: found.0 })
+  found
+}
+
+// The last two parameters are for `reads_agree`, which says what this has to return.
+fn next_present(
+  edit merge: Merge,
+  until: Key,
+  _recent: ProofOnly<SortedMap<Key, List<u8>?>>,
+  _ahead: ProofOnly<Ahead>,
+) -> (Key, List<u8>)? {
   loop {
-    Entry { key, value } = try @merge.next()
-    if key >= @until { return none }
+    Entry { key, value } = try merge.next()
+    if key >= until { return none }
     if value is some(present) { return (key, present) }
   }
 }
