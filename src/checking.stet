@@ -1,6 +1,8 @@
 // Compares an index with the table. It shares none of the build's rules, so it catches their slips.
+import ./invariant { is_exact, value_in }
 import ./orders { Field, OrderId }
-import ./records
+import ./records { is_listed_in }
+import ./storage/model { Older, reads_agree }
 import ./storage/store { View }
 
 pub data Mismatch { field: Field }
@@ -11,10 +13,70 @@ pub Mismatch is Shown {
 
 // Whether the index lists every order under its value, and lists nothing else.
 pub fn matches_table(view: View, field: Field) -> Bool {
+  claim every older: Older {
+    if succeeds and reads_agree(older) { result == is_exact(view.contents(older), field) }
+  }
+
   var unlisted = Map<OrderId, Text>()
-  for order in records.all_orders(view) { unlisted[order.id] = order.value(field) }
+  for order in records.all_orders(view) {
+    invariant every older: Older {
+      contents = view.contents(older)
+      identical(_rest.contents(older), contents)
+        and if reads_agree(older) {
+          every id: OrderId {
+            unlisted.get(id)
+              == if _rest.is_ahead(id) { none } else { value_in(contents, field, id) }
+          }
+        }
+    }
+
+    unlisted[order.id] = order.value(field)
+  }
+
   for (value, id) in records.all_entries(view, field) {
+    invariant _rest.field == field
+    invariant every older: Older {
+      contents = view.contents(older)
+      identical(_rest.contents(older), contents)
+        and if reads_agree(older) {
+          (every other: OrderId {
+            match value_in(contents, field, other) {
+              some(text) => unlisted.get(other)
+                == if _rest.is_ahead(text, other)
+                    or not is_listed_in(contents, field, text, other) {
+                      some(text)
+                    } else {
+                      none
+                    }
+              none => not unlisted.has(other)
+            }
+          })
+            and every other: OrderId {
+              every text: Text {
+                if is_listed_in(contents, field, text, other) and not _rest.is_ahead(text, other) {
+                  value_in(contents, field, other) == text
+                }
+              }
+            }
+        }
+    }
+
     if unlisted.swap_remove(id) != value { return false }
+  }
+
+  prove every older: Older {
+    contents = view.contents(older)
+    if reads_agree(older) {
+      (every id, text in unlisted {
+        value_in(contents, field, id) == text and not is_listed_in(contents, field, text, id)
+      })
+        and every id: OrderId {
+          every text: Text {
+            unlisted.get(id) == text
+              or is_listed_in(contents, field, text, id) == (value_in(contents, field, id) == text)
+          }
+        }
+    }
   }
 
   unlisted.is_empty()

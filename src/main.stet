@@ -161,6 +161,13 @@ fn print_index(view: View, index: Index) {
 }
 
 fn verify(view: View) {
+  // It succeeds only if each ready index has been found to match.
+  claim if succeeds {
+    last records.indexes(_) returned indexes and every index in indexes {
+      index.progress is not :ready or checking.matches_table(_, index.field) returned true
+    }
+  }
+
   Console.print("table: {records.all_orders(view).count().with_noun("order", "orders")}")
   for index in records.indexes(view) {
     if index.progress is not :ready { continue }

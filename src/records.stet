@@ -202,9 +202,34 @@ pub fn set_order(edit transaction: Transaction, id: OrderId, to: Order?) {
 // Reads orders by ascending id.
 pub type Orders { cursor: Cursor }
 
+pub spec fn Orders.contents(self, older: Older) -> Contents { @cursor.contents(older) }
+
+pub spec fn Orders.is_ahead(self, id: OrderId) -> Bool { @cursor.ahead.has(order_key(id)) }
+
 pub Orders is Iterator {
   fn next(edit self) -> Order? fails UnknownRecord | Damaged | io.Error {
-    decode<Order>((try @cursor.next()).1)
+    claim every older: Older { identical(@contents(older), old @contents(older)) }
+
+    // This is the first order ahead, and none is passed over.
+    claim every older: Older {
+      if succeeds and reads_agree(older) {
+        (if result is some(found) {
+          (old self).is_ahead(found.id) and order_in(@contents(older), found.id) == found
+        })
+          and every id: OrderId {
+            is_later = result is some(found) and id > found.id
+            (if result is not none { @is_ahead(id) == ((old self).is_ahead(id) and is_later) })
+              and if (old self).is_ahead(id) and not is_later and result?.id != id {
+                order_in(@contents(older), id) is none
+              }
+          }
+      }
+    }
+
+    (key, saved) = try @cursor.next()
+    found = decode<Order>(saved)
+    if key != order_key(found.id) { fail UnknownRecord {} }
+    found
   }
 }
 
@@ -257,24 +282,58 @@ fn entry_key(field: Field, value: Str, id: Int) -> Key {
 }
 
 // Reads an index's entries, by value and then by id.
-pub type Entries { cursor: Cursor }
+pub type Entries { cursor: Cursor, pub readonly field: ProofOnly<Field> }
+  claim @cursor.ahead.first.space == entry_space(@field)
+  claim @cursor.ahead.until <= Key { space: entry_space(@field) + 1 }
+
+pub spec fn Entries.contents(self, older: Older) -> Contents { @cursor.contents(older) }
+
+pub spec fn Entries.is_ahead(self, text: Text, id: OrderId) -> Bool {
+  @cursor.ahead.has(entry_key(@field, text, id))
+}
 
 pub Entries is Iterator {
   fn next(edit self) -> (Text, OrderId)? fails UnknownRecord | Damaged | io.Error {
+    claim @field == old @field
+    claim every older: Older { identical(@contents(older), old @contents(older)) }
+
+    // This is the first entry ahead, and none is passed over.
+    claim every older: Older {
+      if succeeds and reads_agree(older) {
+        (if result is some((text, id)) {
+          (old self).is_ahead(text, id) and is_listed_in(@contents(older), @field, text, id)
+        })
+          and every text: Text {
+            every id: OrderId {
+              is_later = result is some(found) and (text, id) > found
+              (if result is not none {
+                @is_ahead(text, id) == ((old self).is_ahead(text, id) and is_later)
+              })
+                and if (old self).is_ahead(text, id) and not is_later and result != (text, id) {
+                  not is_listed_in(@contents(older), @field, text, id)
+                }
+            }
+          }
+      }
+    }
+
     (key, _) = try @cursor.next()
     (key.text, id_in(key))
   }
 }
 
 pub fn all_entries(view: View, field: Field) -> Entries {
-  Entries { cursor: whole_space(view, entry_space(field)) }
+  Entries { cursor: whole_space(view, entry_space(field)), field: proof_only(field) }
 }
 
 pub fn entries_under(view: View, field: Field, value: Str) -> Entries {
   from view
 
   next_value = "{value}\u{0}"  // No text sorts between this and `value`.
-  Entries { cursor: view.range(entry_key(field, value, 0), entry_key(field, next_value, 0)) }
+  Entries {
+    cursor: view.range(entry_key(field, value, 0), entry_key(field, next_value, 0)),
+    field: proof_only(field),
+  }
 }
 
 fn side_log_key(field: Field, id: OrderId) -> Key {

@@ -139,9 +139,12 @@ pub fn Cursor.skip_to(edit self, key: Key) {
 
 pub fn Cursor.next(edit self) -> (Key, List<u8>)? {
   claim every older: Older { identical(@contents(older), old @contents(older)) }
-  claim if succeeds {
-    @ahead == if result is some((key, _)) { Ahead { ..old @ahead, last: key } } else { old @ahead }
-  }
+  claim @ahead
+    == if succeeds and result is some((key, _)) {
+      Ahead { ..old @ahead, last: key }
+    } else {
+      old @ahead
+    }
 
   claim every older: Older {
     if succeeds and reads_agree(older) { @contents(older).has_next(old @ahead, result) }
