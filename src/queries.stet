@@ -1,6 +1,8 @@
 // Finds the orders that have a value in a field.
-import ./orders { Field, Order }
-import ./records
+import ./invariant { is_in_step, value_in }
+import ./orders { Field, Order, OrderId }
+import ./records { is_listed_in, order_in }
+import ./storage/model { Older, reads_agree }
 import ./storage/store { View }
 
 pub type Source = index | table
@@ -12,9 +14,38 @@ pub fn find<E>(view: View, field: Field, value: Str, visit: fn(Order) fails E) -
     last records.progress(_, indexed) returned some(:ready)
   }
 
+  // Whatever the index holds, it gives only the table's own orders that match, each once and by id.
+  claim before give(order, _) { order.value(field) == value }
+  claim before give(order, _) {
+    every older: Older {
+      if reads_agree(older) {
+        order_in(view.contents(older), order.id) == order
+          and every give(earlier, _) returned _ { earlier.id < order.id }
+      }
+    }
+  }
+
+  // It leaves none out.
+  claim every older: Older {
+    contents = view.contents(older)
+    if succeeds and reads_agree(older) and is_in_step(contents) {
+      every id: OrderId { value_in(contents, field, id) != value or was_given(id) }
+    }
+  }
+
   if records.progress(view, field) is not some(:ready) {
     for order in records.all_orders(view) {
-      if order.value(field) == value { visit(order) }
+      invariant every older: Older {
+        contents = view.contents(older)
+        identical(_rest.contents(older), contents)
+          and if reads_agree(older) {
+            has_given_none_ahead(_rest) and every id: OrderId {
+              _rest.is_ahead(id) or value_in(contents, field, id) != value or was_given(id)
+            }
+          }
+      }
+
+      if order.value(field) == value { give(order, visit) }
     }
 
     return :table
@@ -22,11 +53,38 @@ pub fn find<E>(view: View, field: Field, value: Str, visit: fn(Order) fails E) -
 
   var table = records.all_orders(view)
   for (_, id) in records.entries_under(view, field, value) {
+    invariant _rest.field == field
+    invariant every older: Older {
+      contents = view.contents(older)
+      identical(_rest.contents(older), contents)
+        and identical(table.contents(older), contents)
+        and if reads_agree(older) {
+          has_given_none_ahead(table) and every other: OrderId {
+            _rest.is_ahead(value, other)
+              or not is_listed_in(contents, field, value, other)
+              or was_given(other)
+          }
+        }
+    }
+
     table.skip_to(id)
     order = table.next() else panic("a ready index lists an order after the last one")
     if order.id != id or order.value(field) != value { panic("a ready index has a stale entry") }
-    visit(order)
+    give(order, visit)
   }
 
   :index
+}
+
+// A claim can't name the calls of `visit`, so they all go through here.
+fn give<E>(order: Order, visit: fn(Order) fails E) { visit(order) }
+
+spec fn was_given(id: OrderId) -> Bool {
+  any give(order, _) returned _ { order.id == id }
+}
+
+spec fn has_given_none_ahead(table: records.Orders) -> Bool {
+  every give(order, _) returned _ {
+    every id: OrderId { id > order.id or not table.is_ahead(id) }
+  }
 }

@@ -328,6 +328,13 @@ pub fn all_entries(view: View, field: Field) -> Entries {
 
 pub fn entries_under(view: View, field: Field, value: Str) -> Entries {
   from view
+  claim if succeeds {
+    result.field == field and every id: OrderId { result.is_ahead(value, id) }
+  }
+
+  claim every older: Older {
+    if succeeds { identical(result.contents(older), view.contents(older)) }
+  }
 
   next_value = "{value}\u{0}"  // No text sorts between this and `value`.
   Entries {
