@@ -19,6 +19,15 @@ claim before records.set_progress(_, field, progress) {
   progress is not :ready or last checking.matches_table(_, field) returned true
 }
 
+// Only these three write records, and each claims to keep invariant.stet's `is_in_step`.
+claim never uses store.Transaction.put except [
+  editing.apply_all,
+  building.run_batch,
+  building.mark_ready,
+]
+
+claim never uses store.Transaction.remove except [editing.apply_all, building.run_batch]
+
 // Every acknowledgment is made by `save_and_acknowledge`, so its claim covers them all.
 claim never uses acknowledge except [save_and_acknowledge]
 

@@ -138,6 +138,74 @@ test "the store agrees with a plain map" (
   }
 }
 
+// These are in order, and differ in each part of a key.
+const varied_keys: List<Key> = [
+  Key { space: 0, text: "B", number: Int.max_value() },
+  Key { space: 1, number: Int.min_value() },
+  Key { space: 1 },
+  Key { space: 1, text: "A", number: 2 },
+  Key { space: 1, text: "A", number: 10 },
+  Key { space: 1, text: "A\u{0}", number: 1 },
+  Key { space: 1, text: "é" },
+  Key { space: 2 },
+]
+
+// A use of a cursor, which skips to a key or else takes the next.
+data Read { skip_to: Number? }
+
+data Turn { writes: List<Write>, first: Number, until: Number, reads: List<Read> }
+
+// `model` has the value for each of `varied_keys`.
+fn expect_reads(view: View, model: [List<u8>?], turn: Turn) {
+  for position, varied in varied_keys { expect view.get(varied) == model[position] }
+
+  var cursor = view.range(varied_keys[turn.first], varied_keys[turn.until])
+  var position = Int(turn.first)
+  for use in turn.reads + List.filled(9, Read { skip_to: none }) {
+    if use.skip_to is some(target) {
+      cursor.skip_to(varied_keys[target])
+      position = max(position, target)
+      continue
+    }
+
+    while position < turn.until and model[position] is none { position += 1 }
+    expected = if position < turn.until {
+      model[position].map(value => (varied_keys[position], copy value))
+    } else {
+      none
+    }
+
+    expect cursor.next() == expected
+    position += 1
+  }
+}
+
+// The engine's proofs rest on this, as model.stet's `reads_agree`.
+test "lookups and cursors agree with a plain list, during a change and after it" (
+  turns: List<Turn>,
+) {
+  create("d")
+  var writer = open_writer("d", head_bytes: 40), model = List<List<u8>?>()
+  model.grow_to(varied_keys.size, none)
+  for turn in turns {
+    writer.change((edit transaction) => {
+      for write in turn.writes {
+        model[write.number] = write.byte.map(
+          byte => List.filled(if write.is_long { 5000 } else { Int(byte % 3) }, byte)
+        )
+        match model[write.number] {
+          some(value) => transaction.put(varied_keys[write.number], value)
+          none => transaction.remove(varied_keys[write.number])
+        }
+      }
+
+      expect_reads(transaction.view, model, turn)
+    })
+
+    expect_reads(open("d"), model, turn)
+  }
+}
+
 test "segments stay few, and a view outlives the ones that are merged away" {
   create("d")
   var writer = open_writer("d", head_bytes: 0)
