@@ -441,3 +441,21 @@ test "the builds that the first version began can still be resumed" with scenari
     expect_golden_orders()
   })
 }
+
+test "a query that meets a changed byte reports the file, and prints nothing" with scenarios {
+  command = each("list", "get 1", "find defect old-defect", "find mechanic old-mechanic", "verify")
+  with_store(() => {
+    for (name, contents) in built_store { write_file("d/{name}", contents) }
+    for (name, contents) in built_store {
+      for position in 0..contents.size by 23 {
+        var changed = copy contents
+        changed[position] ^= 1
+        write_file("d/{name}", changed)
+        expect run_command("d {command}")
+          == failure(3, "the store is damaged: d/{name} is missing or has been changed")
+      }
+
+      write_file("d/{name}", contents)
+    }
+  })
+}
