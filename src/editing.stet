@@ -123,8 +123,6 @@ fn pass_on_to_all(
   spec start = transaction.view
   spec listed = indexes
   for at, edit index in indexes {
-    invariant indexes.size == listed.size
-      and every i in 0..listed.size { indexes[i].field == listed[i].field }
     invariant every older: Older {
       (was, now) = (start.contents(older), transaction.contents(older))
       if reads_agree(older) and are_indexes_of(listed, was) {

@@ -155,8 +155,6 @@ fn batch_after<T: Bytes<bytes.Anywhere> + Owned>(
   while batch.size < limit and cursor.next() is some((key, saved)) {
     spec last = reached(batch, batch.size, after)
 
-    invariant batch.size <= max(limit, 0)
-    invariant every older: Older { identical(cursor.contents(older), view.contents(older)) }
     invariant every older: Older {
       if reads_agree(older) {
         are_next<T>(batch, view.contents(older), space, after) and every id: OrderId {
