@@ -4,7 +4,7 @@ import ./build_proofs { Watched }
 import ./build_rules { Progress, Scan }
 import ./orders { Field, Order, OrderId }
 import ./records {
-  is_listed_in, logged_in, only_changes_index, only_sets_order, order_in, progress_in, same_index,
+  is_listed_in, logged_in, only_changes_index, only_sets_order, order_in, progress_in,
 }
 import ./storage/entries { Key }
 import ./storage/model { Contents }
@@ -73,6 +73,7 @@ pub spec fn would_be_in_step(contents: Contents, field: Field, id: OrderId, orde
   }
 }
 
+// The prover applies these four by itself, in the proofs of editing.stet.
 proof fn other_indexes_stay_in_step(
   was: Contents,
   now: Contents,

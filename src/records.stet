@@ -14,72 +14,6 @@ const progress_space = 2                                      // a field's code 
 fn entry_space(field: Field) -> Size { 100 + field.code }     // (value, id) -> nothing
 fn side_log_space(field: Field) -> Size { 200 + field.code }  // id -> Move
 
-// What the store holds, in the depot's terms.
-spec fn record_in<T: Bytes<bytes.Anywhere> + Owned>(contents: Contents, key: Key) -> T? {
-  bytes.try_decode<T>(try contents.get(key))
-}
-
-pub spec fn order_in(contents: Contents, id: OrderId) -> Order? {
-  record_in<Order>(contents, order_key(id))
-}
-
-pub spec fn progress_in(contents: Contents, field: Field) -> Progress? {
-  record_in<Progress>(contents, progress_key(field))
-}
-
-pub spec fn logged_in(contents: Contents, field: Field, id: OrderId) -> Move? {
-  record_in<Move>(contents, side_log_key(field, id))
-}
-
-pub spec fn is_listed_in(contents: Contents, field: Field, text: Text, id: OrderId) -> Bool {
-  contents.get(entry_key(field, text, id)) is not none
-}
-
-// These say which records a write leaves alone.
-pub spec fn same_orders(was: Contents, now: Contents) -> Bool {
-  every id: OrderId { order_in(now, id) == order_in(was, id) }
-}
-
-pub spec fn same_progress(was: Contents, now: Contents) -> Bool {
-  every field: Field { progress_in(now, field) == progress_in(was, field) }
-}
-
-// An order's entries in one index, and its record in that index's side log.
-pub spec fn same_listing(was: Contents, now: Contents, field: Field, id: OrderId) -> Bool {
-  logged_in(now, field, id) == logged_in(was, field, id) and every text: Text {
-    is_listed_in(now, field, text, id) == is_listed_in(was, field, text, id)
-  }
-}
-
-pub spec fn same_index(was: Contents, now: Contents, field: Field) -> Bool {
-  every id: OrderId { same_listing(was, now, field, id) }
-}
-
-pub spec fn only_sets_order(was: Contents, now: Contents, id: OrderId, to: Order?) -> Bool {
-  same_progress(was, now)
-    and (every field: Field { same_index(was, now, field) })
-    and every other: OrderId {
-      order_in(now, other) == if other == id { to } else { order_in(was, other) }
-    }
-}
-
-pub spec fn only_changes_index(was: Contents, now: Contents, field: Field) -> Bool {
-  same_orders(was, now) and every other: Field {
-    other == field
-      or (same_index(was, now, other) and progress_in(now, other) == progress_in(was, other))
-  }
-}
-
-pub spec fn are_indexes_of(listed: [Index], contents: Contents) -> Bool {
-  (every index in listed { progress_in(contents, index.field) == index.progress })
-    and (every i in 0..listed.size {
-      every j in 0..i { listed[i].field != listed[j].field }
-    })
-    and every field: Field {
-      progress_in(contents, field) is none or any index in listed { index.field == field }
-    }
-}
-
 // A record passed its checksum and still can't be read, as if a newer version had written it.
 pub data UnknownRecord {}
 
@@ -95,45 +29,6 @@ fn id_in(key: Key) -> OrderId { OrderId.of(key.number) else fail UnknownRecord {
 
 fn whole_space(view: View, space: Size) -> Cursor {
   view.range(Key { space }, Key { space: space + 1 })
-}
-
-// The id that a batch has got to after its first `count` records, if it began after the id `after`.
-pub spec fn reached<T: Exact>(batch: [(OrderId, T)], count: Int, after: Position) -> Position {
-  if 1 <= count <= batch.size { batch[count - 1].0 } else { after }
-}
-
-// Whether `batch` has a space's next records after the id `after`, in order and with none skipped.
-spec fn are_next<T: Bytes<bytes.Anywhere> + Owned>(
-  batch: [(OrderId, T)],
-  contents: Contents,
-  space: Size,
-  after: Position,
-) -> Bool {
-  every at in 0..batch.size {
-    (id, record) = batch[at]
-    id > reached(batch, at, after)
-      and identical(record_in<T>(contents, Key { space, number: id }), some(record))
-      and every skipped: OrderId {
-        if reached(batch, at, after) < skipped < id {
-          contents.get(Key { space, number: skipped }) is none
-        }
-      }
-  }
-}
-
-// A batch that's under its limit has to reach the end of the space.
-spec fn is_batch<T: Bytes<bytes.Anywhere> + Owned>(
-  batch: [(OrderId, T)],
-  contents: Contents,
-  space: Size,
-  after: Position,
-  limit: Int,
-) -> Bool {
-  are_next<T>(batch, contents, space, after) and every id: OrderId {
-    if batch.size < limit and id > reached(batch, batch.size, after) {
-      contents.get(Key { space, number: id }) is none
-    }
-  }
 }
 
 // Returns the first `limit` records of a space whose ids are above `after`.
@@ -406,5 +301,111 @@ pub fn write_effect(
     transaction.put(side_log_key(field, id), bytes.encode(pending))
   } else if was_logged {
     transaction.remove(side_log_key(field, id))
+  }
+}
+
+// The rest is for claims. These say what the store holds, in the depot's terms.
+spec fn record_in<T: Bytes<bytes.Anywhere> + Owned>(contents: Contents, key: Key) -> T? {
+  bytes.try_decode<T>(try contents.get(key))
+}
+
+pub spec fn order_in(contents: Contents, id: OrderId) -> Order? {
+  record_in<Order>(contents, order_key(id))
+}
+
+pub spec fn progress_in(contents: Contents, field: Field) -> Progress? {
+  record_in<Progress>(contents, progress_key(field))
+}
+
+pub spec fn logged_in(contents: Contents, field: Field, id: OrderId) -> Move? {
+  record_in<Move>(contents, side_log_key(field, id))
+}
+
+pub spec fn is_listed_in(contents: Contents, field: Field, text: Text, id: OrderId) -> Bool {
+  contents.get(entry_key(field, text, id)) is not none
+}
+
+// These say which records a write leaves alone.
+pub spec fn same_orders(was: Contents, now: Contents) -> Bool {
+  every id: OrderId { order_in(now, id) == order_in(was, id) }
+}
+
+pub spec fn same_progress(was: Contents, now: Contents) -> Bool {
+  every field: Field { progress_in(now, field) == progress_in(was, field) }
+}
+
+// An order's entries in one index, and its record in that index's side log.
+pub spec fn same_listing(was: Contents, now: Contents, field: Field, id: OrderId) -> Bool {
+  logged_in(now, field, id) == logged_in(was, field, id) and every text: Text {
+    is_listed_in(now, field, text, id) == is_listed_in(was, field, text, id)
+  }
+}
+
+pub spec fn same_index(was: Contents, now: Contents, field: Field) -> Bool {
+  every id: OrderId { same_listing(was, now, field, id) }
+}
+
+pub spec fn only_sets_order(was: Contents, now: Contents, id: OrderId, to: Order?) -> Bool {
+  same_progress(was, now)
+    and (every field: Field { same_index(was, now, field) })
+    and every other: OrderId {
+      order_in(now, other) == if other == id { to } else { order_in(was, other) }
+    }
+}
+
+pub spec fn only_changes_index(was: Contents, now: Contents, field: Field) -> Bool {
+  same_orders(was, now) and every other: Field {
+    other == field
+      or (same_index(was, now, other) and progress_in(now, other) == progress_in(was, other))
+  }
+}
+
+// Whether `listed` has each index once, with its saved progress.
+pub spec fn are_indexes_of(listed: [Index], contents: Contents) -> Bool {
+  (every index in listed { progress_in(contents, index.field) == index.progress })
+    and (every i in 0..listed.size {
+      every j in 0..i { listed[i].field != listed[j].field }
+    })
+    and every field: Field {
+      progress_in(contents, field) is none or any index in listed { index.field == field }
+    }
+}
+
+// The id that a batch has got to after its first `count` records, if it began after the id `after`.
+pub spec fn reached<T: Exact>(batch: [(OrderId, T)], count: Int, after: Position) -> Position {
+  if 1 <= count <= batch.size { batch[count - 1].0 } else { after }
+}
+
+// Whether `batch` has a space's next records after the id `after`, in order and with none skipped.
+spec fn are_next<T: Bytes<bytes.Anywhere> + Owned>(
+  batch: [(OrderId, T)],
+  contents: Contents,
+  space: Size,
+  after: Position,
+) -> Bool {
+  every at in 0..batch.size {
+    (id, record) = batch[at]
+    id > reached(batch, at, after)
+      and identical(record_in<T>(contents, Key { space, number: id }), some(record))
+      and every skipped: OrderId {
+        if reached(batch, at, after) < skipped < id {
+          contents.get(Key { space, number: skipped }) is none
+        }
+      }
+  }
+}
+
+// A batch that's under its limit has to reach the end of the space.
+spec fn is_batch<T: Bytes<bytes.Anywhere> + Owned>(
+  batch: [(OrderId, T)],
+  contents: Contents,
+  space: Size,
+  after: Position,
+  limit: Int,
+) -> Bool {
+  are_next<T>(batch, contents, space, after) and every id: OrderId {
+    if batch.size < limit and id > reached(batch, batch.size, after) {
+      contents.get(Key { space, number: id }) is none
+    }
   }
 }
