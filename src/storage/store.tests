@@ -243,3 +243,24 @@ test "what a killed writer left is removed with the next segment, and other file
   writer.change((edit transaction) => transaction.put(key(0), [0]))
   expect io.list_names("d") == ["000001.segment", "head", "notes.txt", "queue.lock", "writer.lock"]
 }
+
+// Makes a store whose one segment has `byte` under the key 0.
+fn store_with_segment(folder: Path, byte: u8) -> Writer {
+  create(folder)
+  var writer = open_writer(folder, head_bytes: 0)
+  writer.change((edit transaction) => transaction.put(key(0), [byte]))
+  writer
+}
+
+test "a change stays in its own store, though another takes the folder's name meanwhile" {
+  var writer = store_with_segment("d", 1)
+  _ = store_with_segment("backup", 2)
+  writer.change((edit transaction) => {
+    io.rename("d", "moved")
+    io.rename("backup", "d")
+    transaction.put(key(1), [7])
+  })
+
+  expect read_range(open("d"), 0, 9) == [(0, [2])]
+  expect read_range(open("moved"), 0, 9) == [(0, [1]), (1, [7])]
+}
