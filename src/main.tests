@@ -1,4 +1,5 @@
 // These tests run the real main on a simulated machine.
+import sim
 import tasks
 import server/scenarios {
   CommandResult, becomes_true, check_all_or_nothing, check_concurrent, main_host, power_loss,
@@ -386,6 +387,63 @@ test "whatever fails while two builders and three editors race, acknowledged edi
     for defect in ["A", "B", "C"] {
       ids = table.filter(order => order.defect == defect).map(order => order.id)
       expect found("defect {defect}") == "{ids} from the index"
+    }
+  })
+}
+
+fn orders_in(folder: Str) -> List<Order> {
+  expect run_command("{folder} verify").exit_code == 0
+  run_command("{folder} list").stdout.lines().map(line => json.decode<Order>(line))
+}
+
+// Makes a store with one order, which is in a segment.
+fn make_large_store(folder: Str, defect: Str) -> Order {
+  for command in ["init", "add 1", "apply"] {
+    expect run_command("{folder} {command}", input: large_update(1, defect)).exit_code == 0
+  }
+
+  orders_in(folder)[0]
+}
+
+// Runs a command in d, and calls `meanwhile` before one of its file operations. A test that calls
+// this runs once for each of them.
+fn interrupted(arguments: Str, input: Str, meanwhile: fn()) -> CommandResult {
+  operation = each(1..=120)
+  (ended, interruption) = sim.pause_at_file_operation(
+    operation,
+    1m,
+    () => run_command("d {arguments}", input: input),
+    _ => meanwhile(),
+  )
+
+  if interruption is none { meanwhile() }
+  if operation == 120 { expect interruption is none }  // So no operation was left out.
+  ended
+}
+
+test "whenever another store takes the folder's name, a command keeps to one of the two"
+    with scenarios {
+  set_time_limit(120s)
+  command = each("apply", "build note", "get 1")
+  scenarios.run(main, autostart: false, () => {
+    before = [make_large_store("d", "A"), make_large_store("backup", "B")]
+    edit_line = `{"op":"update","id":1,"tram":"` + "t".repeat(66_000) + `"}`
+    ended = interrupted(command, edit_line, () => main_host().run_function(() => {
+      io.rename("d", "moved")
+      io.rename("backup", "d")
+    }))
+
+    // Each has its own order still, and one of them has the edit just if it was acknowledged.
+    after = orders_in("moved") + orders_in("d")
+    expect after.map(order => Order { ..order, tram: "" }) == before
+    expect after.count(order => order.tram != "") == ended.stdout.count("updated 1")
+
+    if ended.exit_code != 0 {
+      expect ended == failure(3, "the store in d was moved or replaced while this command ran")
+    } else if command == "get 1" {
+      expect before.has(json.decode<Order>(ended.stdout))
+    } else {
+      expect ended.stdout == if command == "apply" { "updated 1\n" } else { "note: ready\n" }
     }
   })
 }
