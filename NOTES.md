@@ -35,5 +35,7 @@
 - `verify` stops at the first index that doesn't match, and exits with 3. If `find` meets an index
   entry that the table doesn't bear out, it stops there with a panic, which exits with 101.
 - A store that an earlier version wrote stays readable, with its indexes and unfinished builds.
+- A command keeps to the folder that it opened. If that's moved or replaced meanwhile, a change that
+  has begun is saved there, and the next one stops the command with exit code 3.
 - The store's folder is its own. Whenever a segment is written, what a killed writer left half
   written is removed, and so is any file that's named like a segment and isn't in use.

@@ -34,10 +34,10 @@ pub fn file_name(number: Int) -> Text { "{number.zero_pad(6)}.segment" }
 pub fn is_file_name(name: Str) -> Bool { name.strip_suffix(".segment")?.to_u64() is not none }
 
 // Saves what `next` returns, up to its first none. The keys have to ascend.
-pub fn write<E>(folder: Path, number: Int, next: fn() -> Entry? fails E) -> Reference {
+pub fn write<E>(folder: io.Folder, number: Int, next: fn() -> Entry? fails E) -> Reference {
   var directory = Directory { blocks: [] }, offset = 0
   var extent = Extent { offset: 0, size: 0, checksum: 0 }
-  io.save_with("{folder}/{file_name(number)}", add => {
+  folder.save_with(file_name(number), add => {
     loop {
       contents = Contents { entries: fill_block(next) }
       first = contents.entries.first() else break
@@ -76,10 +76,10 @@ fn extent_of(contents: [u8], offset: Size) -> Extent {
   Extent { offset, size: contents.size, checksum: checksum(contents) }
 }
 
-pub fn open(folder: Path, reference: Reference) -> Segment {
+pub fn open(folder: io.Folder, reference: Reference) -> Segment {
   name = file_name(reference.number)
-  file = io.open("{folder}/{name}") catch io.Error { reason: :missing, .. } {
-    fail Damaged { file: "{folder.display()}/{name}" }
+  file = folder.open(name) catch io.Error { reason: :missing, .. } {
+    fail Damaged { file: folder.name_of(name) }
   }
 
   saved = read_extent(file, reference.directory)

@@ -10,23 +10,24 @@ fn entry(number: Int) -> Entry? {
   Entry { key: key(number), value: if number % 10 == 0 { none } else { copy "v{number}".bytes } }
 }
 
+fn folder() -> io.Folder { io.Folder.open_or_create("d") }
+
 fn write_numbers(count: Int) -> Reference {
   var left = Deque<Entry>()
   for number in 0..count {
     if entry(number) is some(made) { left.push_back(made) }
   }
 
-  io.make_folders("d")
-  write("d", 7, () => left.pop_front())
+  write(folder(), 7, () => left.pop_front())
 }
 
 fn open_and_get(reference: Reference, number: Int) -> Entry? {
-  open("d", reference).get(key(number))
+  open(folder(), reference).get(key(number))
 }
 
 test "a segment has the entries that were written, and no others" {
   count = each(0, 1, 1000)
-  segment = open("d", write_numbers(count))
+  segment = open(folder(), write_numbers(count))
   for number in -1..=count {
     expect segment.get(key(number)) == if 0 <= number < count { entry(number) } else { none }
   }
@@ -48,8 +49,8 @@ test "a change to any byte is reported" {
 test "a file that's cut short or missing is reported" {
   reference = write_numbers(6)
   io.save("d/000007.segment", io.read("d/000007.segment")[..10])
-  expect open("d", reference) fails Damaged { file: "d/000007.segment" }
+  expect open(folder(), reference) fails Damaged { file: "d/000007.segment" }
 
   io.remove("d/000007.segment")
-  expect open("d", reference) fails Damaged { file: "d/000007.segment" }
+  expect open(folder(), reference) fails Damaged { file: "d/000007.segment" }
 }

@@ -3,6 +3,9 @@
 // The file `head` holds the recent entries, and lists the segments that hold the older ones. A
 // change takes effect when a new head is renamed over the old one, so after a crash all of it is
 // there or none. Writers take turns, and readers need no lock.
+//
+// The folder is opened once, and its files are reached through that handle. Its path could come to
+// lead to another store at any moment, as when a backup is put in its place.
 import bytes { Bytes }
 import file_changes
 import io
@@ -22,26 +25,41 @@ pub NoStore is Shown {
   fn text(self) -> LogLine { "there's no store in {@folder}: make one with init" }
 }
 
+pub data Moved { folder: Text }
+
+pub Moved is Shown {
+  fn text(self) -> LogLine {
+    "the store in {@folder} was moved or replaced while this command ran"
+  }
+}
+
 // The oldest segment comes first.
 data Head { segments: List<segments.Reference> = [], recent: List<Entry> = [] }
 
 Head is Bytes { is_saved = true }
 
 // The store as it was at one moment. Other processes' later changes don't show in it.
-pub type View { folder: Path, segments: List<Segment>, recent: SortedMap<Key, List<u8>?> }
+pub type View { folder: io.Folder, segments: List<Segment>, recent: SortedMap<Key, List<u8>?> }
   claim @recent.is_valid()
 
 pub spec fn View.contents(self, older: Older) -> Contents { Contents { recent: @recent, older } }
 
 // Makes an empty store, unless the folder has one already.
-pub fn create(folder: Path) {
-  io.make_folders(folder)
+pub fn create(path: Path) {
+  io.make_folders(path)
+  folder = io.Folder.open_to_edit(path)
   _turn = take_turn(folder)
   head = read_head(folder) catch NoStore { .. } { Head {} }
   save_head(folder, head)
 }
 
-pub fn open(folder: Path) -> View {
+pub fn open(path: Path) -> View {
+  view_of(io.Folder.open_to_read(path) catch io.Error { reason: :missing, .. } {
+    fail NoStore { folder: path.display() }
+  })
+}
+
+fn view_of(take folder: io.Folder) -> View {
   var view = View { folder, segments: [], recent: SortedMap.new() }
   view.refresh()
   view
@@ -76,18 +94,17 @@ fn View.open_segments(edit self, wanted: [segments.Reference]) {
   @segments.truncate(wanted.size)
 }
 
-fn read_head(folder: Path) -> Head {
-  damaged = Damaged { file: "{folder.display()}/head" }
-  sealed = io.read("{folder}/head") catch io.Error { reason: :missing, .. } {
-    names = io.list_names(folder) catch io.Error { reason: :missing, .. } { [] }
-    if names.any(name => segments.is_file_name(name)) { fail damaged }
-    fail NoStore { folder: folder.display() }
+fn read_head(folder: io.Folder) -> Head {
+  damaged = Damaged { file: folder.name_of("head") }
+  sealed = folder.read("head") catch io.Error { reason: :missing, .. } {
+    if folder.list_names().any(name => segments.is_file_name(name)) { fail damaged }
+    fail NoStore { folder: folder.name }
   }
 
   bytes.try_decode<Head>(unseal(sealed) else fail damaged) else fail damaged
 }
 
-fn save_head(folder: Path, head: Head) { io.save("{folder}/head", seal(bytes.encode(head))) }
+fn save_head(folder: io.Folder, head: Head) { folder.save("head", seal(bytes.encode(head))) }
 
 pub fn View.get(self, key: Key) -> List<u8>? {
   if @recent.get(key) is some(value) { return value }
@@ -191,10 +208,14 @@ pub fn Transaction.remove(edit self, take key: Key) {
 }
 
 // One process's handle for changing the store.
-pub type Writer { transaction: Transaction, head_bytes: Size }
+pub type Writer { path: Path, transaction: Transaction, head_bytes: Size }
 
-pub fn open_writer(folder: Path, head_bytes: Size = usual_head_bytes) -> Writer {
-  Writer { transaction: Transaction { view: open(folder) }, head_bytes }
+pub fn open_writer(path: Path, head_bytes: Size = usual_head_bytes) -> Writer {
+  folder = io.Folder.open_to_edit(path) catch io.Error { reason: :missing, .. } {
+    fail NoStore { folder: path.display() }
+  }
+
+  Writer { path, transaction: Transaction { view: view_of(folder) }, head_bytes }
 }
 
 // Returns the store as it is now, without holding up other writers.
@@ -210,15 +231,22 @@ pub fn Writer.latest(edit self) -> edit View fails Damaged | NoStore | io.Error 
 // before its sync, and the caller is about to report it as settled.
 pub fn Writer.change<T: Owned, E>(edit self, work: fn(edit Transaction) -> T fails E) -> T {
   _turn = take_turn(@transaction.view.folder)
+  check_still_at(@path, @transaction.view.folder)
   @transaction.view.refresh()
   outcome = work(edit @transaction)
-  @transaction.view.commit(@head_bytes)
+  @transaction.view.commit(@path, @head_bytes)
   outcome
 }
 
-fn View.commit(self, head_bytes: Size) {
+// A long run mustn't go on saving edits in a store that has been put aside.
+fn check_still_at(path: Path, folder: io.Folder) {
+  if io.stat(path) is some(named) and folder.stat()?.is_same_file(named) == true { return }
+  fail Moved { folder: folder.name }
+}
+
+fn View.commit(self, path: Path, head_bytes: Size) {
   // No segment is removed until a head that doesn't need it is durable.
-  claim before remove_unused_files(_, head) { last save_head(_, head) returned _ }
+  claim before remove_unused_files(_, _, head) { last save_head(_, head) returned _ }
 
   recent = @recent.iter().map((key, value) => Entry { key, value })
   if saved_size(recent) <= head_bytes {
@@ -229,7 +257,9 @@ fn View.commit(self, head_bytes: Size) {
   save_head(@folder, head)
 
   // The change is durable by now, so it hasn't failed. The next spill tries these again.
-  remove_unused_files(@folder, head) catch e { Log.line("couldn't remove an unused file: {e}") }
+  remove_unused_files(@folder, path, head) catch e {
+    Log.line("couldn't remove an unused file: {e}")
+  }
 }
 
 fn saved_size(recent: [Entry]) -> Int { recent.sum(entry => entry.saved_size()) }
@@ -273,29 +303,28 @@ fn count_to_keep(oldest_first: [Segment], recent_bytes: Int) -> Size {
 }
 
 // Removes the segments that were merged away, and whatever a killed writer left half written.
-fn remove_unused_files(folder: Path, head: Head) {
+fn remove_unused_files(folder: io.Folder, path: Path, head: Head) {
   used = head.segments.map(reference => segments.file_name(reference.number))
-  for name in io.list_names(folder) {
-    if segments.is_file_name(name) and not used.has(name) {
-      io.remove("{folder}/{name}", durable: false)
-    }
+  for name in folder.list_names() {
+    if segments.is_file_name(name) and not used.has(name) { folder.remove(name, durable: false) }
   }
 
-  _ = file_changes.remove_temps(folder)
+  // This can only go by the path. It removes nothing that's in use, so it can't harm another store.
+  _ = file_changes.remove_temps(path)
 }
 
 // Waiters for a lock aren't served in order, so a writer that makes change after change, as a build
 // does, could keep the others out. Whoever is next holds `queue.lock` while it waits, and that
 // stops the last writer from taking another turn first.
-fn take_turn(folder: Path) -> io.File {
-  _next = lock("{folder}/queue.lock")
-  lock("{folder}/writer.lock")
+fn take_turn(folder: io.Folder) -> io.File {
+  _next = lock(folder, "queue.lock")
+  lock(folder, "writer.lock")
 }
 
 // The lock lasts until the file is dropped. `io.lock` would make a file that only its owner can
 // open, and mechanics may have accounts of their own.
-fn lock(path: Path) -> io.File {
-  file = io.open_to_write(path, durable: false)
+fn lock(folder: io.Folder, name: Str) -> io.File {
+  file = folder.open_to_write(name, durable: false)
   file.lock()
   file
 }

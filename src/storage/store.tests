@@ -264,3 +264,14 @@ test "a change stays in its own store, though another takes the folder's name me
   expect read_range(open("d"), 0, 9) == [(0, [2])]
   expect read_range(open("moved"), 0, 9) == [(0, [1]), (1, [7])]
 }
+
+test "a writer makes no more changes once its folder has been moved or replaced" {
+  var writer = store_with_segment("d", 1)
+  io.rename("d", "moved")
+  if each(false, true) { create("d") }
+  expect writer.change((edit transaction) => transaction.put(key(1), [7])) fails Moved {
+    folder: "d",
+  }
+
+  expect read_range(open("moved"), 0, 9) == [(0, [1])]
+}
