@@ -275,3 +275,21 @@ test "a writer makes no more changes once its folder has been moved or replaced"
 
   expect read_range(open("moved"), 0, 9) == [(0, [1])]
 }
+
+test "writers still take turns if the lock files are removed during a change" {
+  var slow = new_writer()
+  _ = tasks.all(
+    () => slow.change((edit transaction) => {
+      _ = tasks.sleep(2s)
+      transaction.put(key(1), [1])
+    }),
+    () => {
+      _ = tasks.sleep(1s)
+      for name in ["queue.lock", "writer.lock"] { io.remove("d/{name}") }
+      var other = open_writer("d")
+      other.change((edit transaction) => transaction.put(key(2), [2]))
+    },
+  )
+
+  expect read_range(open("d"), 0, 9) == [(1, [1]), (2, [2])]
+}
