@@ -448,6 +448,27 @@ test "whenever another store takes the folder's name, a command keeps to one of 
   })
 }
 
+test "whenever the lock files are removed, no acknowledged edit is lost" with scenarios {
+  set_time_limit(120s)
+  command = each("apply", "build note", "init")
+  scenarios.run(main, autostart: false, () => {
+    first = make_large_store("d", "A")
+    ended = interrupted(command, large_update(1, "B"), () => {
+      main_host().run_function(
+        () => for name in io.list_names("d") {
+          if name.ends_with(".lock") { io.remove("d/{name}") }
+        }
+      )
+
+      expect run_command("d add 2").stdout == "added 2\n"
+    })
+
+    expect ended.exit_code == 0
+    defect = if command == "apply" { "B" } else { "A" }
+    expect orders_in("d") == [Order { ..first, defect }, Order { id: 2 }]
+  })
+}
+
 // The first version of the program wrote these two stores, and every later one has to read them. So
 // never write them again: if the layout has to change, the program has to convert them.
 //
