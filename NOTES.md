@@ -24,7 +24,8 @@
 - An edit that wasn't acknowledged is there whole or not at all. A query may see one an instant
   before it's synced.
 - A query reads the store as it was when the query began, and never waits for a writer. Writers
-  wait for each other with no time limit.
+  wait for each other with no time limit, and removing the lock files doesn't end the wait. A turn
+  holds an flock on the folder, so `flock DIR cp -r DIR COPY` makes a sound backup during edits.
 - `init` on an existing store, and `build` on a ready index, succeed and change no data. An index
   can't be dropped.
 - `--batch-size` and `--steps` apply to one run, and aren't saved with the build.

@@ -411,7 +411,7 @@ fn interrupted(arguments: Str, input: Str, meanwhile: fn()) -> CommandResult {
   operation = each(1..=120)
   (ended, interruption) = sim.pause_at_file_operation(
     operation,
-    1m,
+    5s,  // The pause lasts this long if `meanwhile` has to wait for the command.
     () => run_command("d {arguments}", input: input),
     _ => meanwhile(),
   )

@@ -313,12 +313,18 @@ fn remove_unused_files(folder: io.Folder, path: Path, head: Head) {
   _ = file_changes.remove_temps(path)
 }
 
+// A writer's turn lasts until these are dropped. The lock on the folder holds even if someone
+// removes the lock files. The one on `writer.lock` is the one that earlier versions wait for, and
+// that other machines can see on a network disk.
+type Locks { file: io.File, folder: io.Lock }
+
 // Waiters for a lock aren't served in order, so a writer that makes change after change, as a build
 // does, could keep the others out. Whoever is next holds `queue.lock` while it waits, and that
 // stops the last writer from taking another turn first.
-fn take_turn(folder: io.Folder) -> io.File {
+fn take_turn(folder: io.Folder) -> Locks {
   _next = lock(folder, "queue.lock")
-  lock(folder, "writer.lock")
+  file = lock(folder, "writer.lock")
+  Locks { file, folder: folder.lock() }
 }
 
 // The lock lasts until the file is dropped. `io.lock` would make a file that only its owner can
