@@ -20,3 +20,8 @@ expect_output '' list
 # A group can share a store, so none of its files may be private to whoever made it.
 (umask 002 && "$PROGRAM" shared init)
 if ls -l shared | grep '^-' | grep -v '^-rw-rw-r--'; then exit 1; fi
+
+# That holds for a segment too, even if whoever writes it keeps their own files private.
+(umask 077 && seq 5000 | sed 's/.*/{"op":"add","id":&}/' | "$PROGRAM" shared apply > /dev/null)
+ls shared/*.segment > /dev/null
+if ls -l shared | grep '^-' | grep -v '^-rw-rw-r--'; then exit 1; fi
