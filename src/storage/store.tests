@@ -1,3 +1,4 @@
+import file_details
 import system { FakeDisk }
 import tasks
 
@@ -292,4 +293,25 @@ test "writers still take turns if the lock files are removed during a change" {
   )
 
   expect read_range(open("d"), 0, 9) == [(1, [1]), (2, [2])]
+}
+
+test "every file has the store's own mode and group, whoever makes it" {
+  mode = each(0o600, 0o640, 0o660, 0o666)
+  create("d")
+  file_details.chown("d/head", none, 7)
+  file_details.chmod("d/head", mode)
+  for name in ["queue.lock", "writer.lock"] { io.remove("d/{name}") }
+  if each(false, true) {
+    io.save_private("d/000001.segment", "left by a killed writer")
+  }
+
+  Fs.default_umask = each(0o000, 0o022, 0o077)
+  var writer = open_writer("d", head_bytes: 0)
+  for number in 0..3 {
+    writer.change((edit transaction) => transaction.put(key(number), [1]))
+    for name in io.list_names("d") {
+      made = file_details.metadata("d/{name}", follow: false)
+      expect (name, made?.mode, made?.group) == (name, mode, 7)
+    }
+  }
 }
