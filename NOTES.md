@@ -38,5 +38,6 @@
 - A store that an earlier version wrote stays readable, with its indexes and unfinished builds.
 - A command keeps to the folder that it opened. If that's moved or replaced meanwhile, a change that
   has begun is saved there, and the next one stops the command with exit code 3.
+- Each new file in the store gets the permissions that `head` has, whatever its writer's umask.
 - The store's folder is its own. Whenever a segment is written, what a killed writer left half
   written is removed, and so is any file that's named like a segment and isn't in use.

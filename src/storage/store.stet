@@ -106,6 +106,13 @@ fn read_head(folder: io.Folder) -> Head {
 
 fn save_head(folder: io.Folder, head: Head) { folder.save("head", seal(bytes.encode(head))) }
 
+// Makes an empty file with the head's permissions, unless the name is taken. Mechanics may have
+// accounts of their own, so who can use a file mustn't depend on which of them made it. Saving over
+// a file keeps its permissions.
+fn make_like_head(folder: io.Folder, name: Str) {
+  _ = folder.create_new(name, replacing: "head") catch io.Error { reason: :exists, .. } { return }
+}
+
 pub fn View.get(self, key: Key) -> List<u8>? {
   if @recent.get(key) is some(value) { return value }
   for segment in reverse @segments {
@@ -275,6 +282,10 @@ fn View.spill(self, take recent: List<Entry>) -> List<segments.Reference> {
 
   // Numbers only rise, so this never replaces a file that a head has listed.
   number = (@segments.last()?.reference.number else 0) + 1
+  name = segments.file_name(number)
+  @folder.remove(name, durable: false)  // A killed writer may have left one.
+  make_like_head(@folder, name)
+
   var merge = Merge(recent, @segments[kept..], entries.least_key)
   written = segments.write(
     @folder,
@@ -327,9 +338,9 @@ fn take_turn(folder: io.Folder) -> Locks {
   Locks { file, folder: folder.lock() }
 }
 
-// The lock lasts until the file is dropped. `io.lock` would make a file that only its owner can
-// open, and mechanics may have accounts of their own.
+// The lock lasts until the file is dropped.
 fn lock(folder: io.Folder, name: Str) -> io.File {
+  make_like_head(folder, name)
   file = folder.open_to_write(name, durable: false)
   file.lock()
   file
