@@ -25,3 +25,13 @@ if ls -l shared | grep '^-' | grep -v '^-rw-rw-r--'; then exit 1; fi
 (umask 077 && seq 5000 | sed 's/.*/{"op":"add","id":&}/' | "$PROGRAM" shared apply > /dev/null)
 ls shared/*.segment > /dev/null
 if ls -l shared | grep '^-' | grep -v '^-rw-rw-r--'; then exit 1; fi
+
+# Checks the exit code of a command whose output goes to a full disk.
+expect_lost_output() {
+  status=0
+  "$PROGRAM" orders "$@" > /dev/full 2> /dev/null || status=$?
+  [ "$status" -eq 3 ] || { echo "$* > /dev/full: expected exit code 3, but got $status"; exit 1; }
+}
+
+expect_output 'added 1' add 1 --defect BRK
+expect_lost_output list
