@@ -34,4 +34,10 @@ expect_lost_output() {
 }
 
 expect_output 'added 1' add 1 --defect BRK
-expect_lost_output list
+for command in 'build defect' list 'get 1' 'find defect BRK' status verify 'add 2'; do
+  expect_lost_output $command
+done
+
+# A reader that has seen enough isn't an error to report.
+"$PROGRAM" shared list 2> complaints | head -n 1 > /dev/null
+[ ! -s complaints ] || { cat complaints; exit 1; }
