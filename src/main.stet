@@ -187,7 +187,9 @@ fn verify(view: View) {
 
 fn main() -> u8 {
   options = cli.read<Options>("depot") catch e { return cli.report(e) }
-  run(options.folder.path(), options.command) catch e {
+
+  // `with_stdout` fails if any of the prints inside it was lost.
+  io.with_stdout(_ => run(options.folder.path(), options.command)) catch e {
     exit_code: u8 = match e {
       Refusal(_) | RefusedLine(_) => 1
       InvalidLine(_) => 2
