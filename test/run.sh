@@ -41,3 +41,8 @@ done
 # A reader that has seen enough isn't an error to report.
 "$PROGRAM" shared list 2> complaints | head -n 1 > /dev/null
 [ ! -s complaints ] || { cat complaints; exit 1; }
+
+# A name typed on a Latin-1 terminal is refused, as apply refuses it, and isn't saved garbled.
+status=0
+"$PROGRAM" orders add 3 --mechanic "$(printf 'M\374ller')" 2> /dev/null || status=$?
+[ "$status" -eq 2 ] || { echo "text that isn't UTF-8: exit code $status"; exit 1; }
