@@ -1,5 +1,6 @@
 // These tests run the real main on a simulated machine.
 import sim
+import system
 import tasks
 import server/scenarios {
   CommandResult, becomes_true, check_all_or_nothing, check_concurrent, main_host, power_loss,
@@ -58,6 +59,36 @@ test "an edit that's refused changes nothing" with scenarios {
 
     expect run_command("d add 0").exit_code == 2
     expect depot("list") == before
+  })
+}
+
+// The last two are the character that stands for the byte 0xfc in an argument, and that byte.
+const text_pieces: List<List<u8>> = [
+  copy "a".bytes,
+  copy "ü".bytes,
+  [0xc3],
+  copy "\u{10fefc}".bytes,
+  [0xfc],
+]
+
+test "text on the command line is saved and found exactly as it's typed, or else refused"
+    with scenarios {
+  field = each(Field.all)
+  typed = each(text_pieces) + each(text_pieces)
+  argument = system.decode_file_name(typed)
+  with_store(() => {
+    _ = depot("add 1")
+    commands = ["update 1 --{field.name}", "add 2 --{field.name}", "find {field.name}"]
+    ended = commands.map(command => run_command("d {command} '{argument}'"))
+    saved = orders_in("d").map(order => Text(order.value(field)))
+    if typed.utf8() is some(text) {
+      expect saved == [text, text] and ended[2] == CommandResult { stdout: depot("list") }
+    } else {
+      expect saved == [""]
+      for refused in ended {
+        expect refused == failure(2, "the {field.name} isn't UTF-8 text")
+      }
+    }
   })
 }
 
