@@ -18,6 +18,7 @@
 ## Other rules
 - An order's number is a whole number from 1 to 2^63 - 1. It can be used again after a delete.
 - A field that `add` isn't given is empty, and one that `update` isn't given keeps its value.
+- A field holds any UTF-8 text. Other bytes are refused, with exit code 2.
 - `find` compares exactly, so case and spaces count. The empty text is a value like any other.
 - `apply` stops at the first line that's refused or invalid, which includes a blank line or an
   unknown field. The edits before it are kept and acknowledged.

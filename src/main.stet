@@ -4,6 +4,7 @@
 import cli
 import io
 import json
+import ./arguments { NotUtf8 }
 import ./build_rules { BatchSize }
 import ./building
 import ./checking { Mismatch }
@@ -63,13 +64,13 @@ type StepCount = Int where it >= 1, "must be 1 or more"
 fn run(folder: Path, command: Command) {
   match command {
     :init => store.create(folder)
-    :add(order) => edit_once(folder, :add(order))
-    :update(update) => edit_once(folder, :update(update))
+    :add(order) => edit_once(folder, :add(arguments.order(order)))
+    :update(update) => edit_once(folder, :update(arguments.update(update)))
     :delete(id) => edit_once(folder, :delete(Deletion { id }))
     :apply => edit_from_input(folder)
     :get(id) => print_order(records.order(store.open(folder), id) else fail Refusal.missing(id))
     :list => for order in records.all_orders(store.open(folder)) { print_order(order) }
-    :find(field, value, options) => find(store.open(folder), field, value, options)
+    :find(field, value, options) => find(folder, field, arguments.value(field, value), options)
     :build(field, options) => build(folder, field, options)
     :status => print_status(store.open(folder))
     :verify => verify(store.open(folder))
@@ -126,8 +127,8 @@ fn acknowledge(edits: [Edit]) {
   io.write_stdout(lines)
 }
 
-fn find(view: View, field: Field, value: Str, options: Find) {
-  source = queries.find(view, field, value, print_order)
+fn find(folder: Path, field: Field, value: Str, options: Find) {
+  source = queries.find(store.open(folder), field, value, print_order)
   if options.explain { io.print_error("depot: read the {source.name}") }
 }
 
@@ -192,7 +193,7 @@ fn main() -> u8 {
   io.with_stdout(_ => run(options.folder.path(), options.command)) catch e {
     exit_code: u8 = match e {
       Refusal(_) | RefusedLine(_) => 1
-      InvalidLine(_) => 2
+      InvalidLine(_) | NotUtf8(_) => 2
       else => 3
     }
 
