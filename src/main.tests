@@ -500,6 +500,31 @@ test "whenever the lock files are removed, no acknowledged edit is lost" with sc
   })
 }
 
+const set_back = "the build on note was set back during its check: run it again"
+
+test "a build says so if an earlier copy of the store is restored during its check" with scenarios {
+  with_store(() => {
+    add_orders(["A"])
+    backup = scenarios.read_file_bytes("d/head") else panic("init made it")
+    expect depot("build note --steps 2") == "note: checking\n"
+
+    // The build checks the index, and then has to wait for the restore.
+    (ended, _) = tasks.all(
+      () => {
+        _ = tasks.sleep(1s)
+        run_command("d build")
+      },
+      () => main_host().run_function(() => {
+        _turn = io.lock("d/")
+        _ = tasks.sleep(2s)
+        io.save("d/head", backup)
+      }),
+    )
+
+    expect ended == failure(3, set_back) and depot("status") == ""
+  })
+}
+
 // The first version of the program wrote these two stores, and every later one has to read them. So
 // never write them again: if the layout has to change, the program has to convert them.
 //
