@@ -99,3 +99,19 @@ test "an index that doesn't match the table is never declared ready" {
   expect step(edit writer, :defect, 5) fails Mismatch { field: :defect }
   expect records.progress(store.open("d"), :defect) == Progress.checking
 }
+
+// A restore from a backup can leave a build anywhere by the time that its check has passed.
+test "only an index that has been merged is marked ready, and any other is reported" {
+  steps = each(0..=5)
+  var writer = with_orders([1, 2])
+  for _ in 0..steps { _ = step(edit writer, :defect, 2) }
+  before = records.progress(store.open("d"), :defect)
+
+  var is_marked = true
+  writer.change((edit transaction) => mark_ready(edit transaction, :defect)) catch _ {
+    is_marked = false
+  }
+
+  expect is_marked == (steps >= 3)
+  expect records.progress(store.open("d"), :defect) == if is_marked { some(:ready) } else { before }
+}
