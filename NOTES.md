@@ -33,7 +33,8 @@
 - Orders that are added ahead of a paused scan all join its next batch. After a million such adds,
   that batch holds up edits for a second or two, and takes about 450 MB.
 - The final check is one step, which keeps the field's values in memory, and starts again if it's
-  killed. If it finds a mismatch, `build` exits with 3, and queries keep reading the table.
+  killed. If it finds a mismatch, or a restore sets the build back meanwhile, `build` exits with 3,
+  and queries keep reading the table.
 - `verify` stops at the first index that doesn't match, and exits with 3. If `find` meets an index
   entry that the table doesn't bear out, it stops there with a panic, which exits with 101.
 - A store that an earlier version wrote stays readable, with its indexes and unfinished builds.

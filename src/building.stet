@@ -10,6 +10,14 @@ import ./records { logged_in, only_changes_index, progress_in, reached }
 import ./storage/model { Contents, Older, reads_agree }
 import ./storage/store { Transaction, View, Writer }
 
+pub data SetBack { field: Field }
+
+pub SetBack is Shown {
+  fn text(self) -> LogLine {
+    "the build on {@field.name} was set back during its check: run it again"
+  }
+}
+
 // Returns the fields whose builds have been started, and aren't ready.
 pub fn unfinished(view: View) -> List<Field> {
   records.indexes(view).filter(index => index.progress is not :ready).map(index => index.field)
@@ -44,9 +52,9 @@ fn mark_ready(edit transaction: Transaction, field: Field) {
     }
   }
 
-  // Another builder may have got here first.
+  // Another builder may have got here first, or someone may have restored a backup.
   if records.progress(transaction.view, field) is not some(:checking | :ready) {
-    panic("a build went back to an earlier stage")
+    fail SetBack { field }
   }
 
   records.set_progress(edit transaction, field, :ready)

@@ -107,11 +107,11 @@ test "only an index that has been merged is marked ready, and any other is repor
   for _ in 0..steps { _ = step(edit writer, :defect, 2) }
   before = records.progress(store.open("d"), :defect)
 
-  var is_marked = true
-  writer.change((edit transaction) => mark_ready(edit transaction, :defect)) catch _ {
-    is_marked = false
-  }
+  writer.change((edit transaction) => {
+    if steps >= 3 { return mark_ready(edit transaction, :defect) }
+    expect mark_ready(edit transaction, :defect) fails SetBack { field: :defect }
+  })
 
-  expect is_marked == (steps >= 3)
-  expect records.progress(store.open("d"), :defect) == if is_marked { some(:ready) } else { before }
+  after = records.progress(store.open("d"), :defect)
+  expect after == if steps >= 3 { some(:ready) } else { before }
 }

@@ -500,8 +500,6 @@ test "whenever the lock files are removed, no acknowledged edit is lost" with sc
   })
 }
 
-const set_back = "the build on note was set back during its check: run it again"
-
 test "a build says so if an earlier copy of the store is restored during its check" with scenarios {
   with_store(() => {
     add_orders(["A"])
@@ -521,7 +519,8 @@ test "a build says so if an earlier copy of the store is restored during its che
       }),
     )
 
-    expect ended == failure(3, set_back) and depot("status") == ""
+    expect ended == failure(3, "the build on note was set back during its check: run it again")
+    expect depot("status") == ""
   })
 }
 
