@@ -35,6 +35,14 @@ fn apply_all(edit transaction: Transaction, edits: [Edit]) -> Outcome {
     }
   }
 
+  // It stops only at an add of an order that the table has, or a change to one that it hasn't.
+  claim every older: Older {
+    if succeeds and reads_agree(older) and edits.get(result.saved) is some(refused) {
+      exists = order_in(transaction.contents(older), refused.id()) is not none
+      (refused is :add(_)) == exists
+    }
+  }
+
   // Every index keeps up with them, and every build stays where it was.
   claim every older: Older {
     (was, now) = (old transaction.contents(older), transaction.contents(older))
