@@ -5,6 +5,18 @@
   the user chooses, and five text fields: tram, defect, status, mechanic and note.
 - **Who restarts a build after a kill?** There is no daemon, so the user runs `build` again. Until
   then the index isn't used, and edits keep going into its side log.
+- **Should a resumed scan keep to `--batch-size`?** Orders that are added ahead of a paused scan all
+  join its next batch, whatever size is asked for. After a million such adds with 500-byte notes,
+  that batch holds up edits for 1.5 s and takes 765 MB, and a machine with less can't resume the
+  build. The alternative is to count only the adds that come while a build is running.
+- **Should a small store that has lost its `head` count as damaged?** Until about 64 KB has been
+  written, the store is just that file. Without it, commands exit with 3 and say that there's no
+  store, and `init` makes an empty one. The alternative is a marker file, so that `init` refuses.
+- **Should a writer give up waiting?** A command that's suspended in its turn, as by Ctrl-Z, holds
+  up every edit until it's resumed or killed. The alternative is a time limit, and exit code 3.
+- **Will long notes be indexed?** Every command loads a summary of each index, which grows with the
+  length of the values. With an index on 100,000 notes of 2 KB, even `get` takes 0.15 s and 220 MB,
+  and the index can't be dropped. The alternative is a new file layout, or a command to drop one.
 
 ## Rules that must always hold
 1. An edit that was acknowledged is never lost, whenever the process is killed or the power fails.
@@ -30,8 +42,6 @@
 - `init` on an existing store, and `build` on a ready index, succeed and change no data. An index
   can't be dropped.
 - `--batch-size` and `--steps` apply to one run, and aren't saved with the build.
-- Orders that are added ahead of a paused scan all join its next batch. After a million such adds,
-  that batch holds up edits for a second or two, and takes about 450 MB.
 - The final check is one step, which keeps the field's values in memory, and starts again if it's
   killed. If it finds a mismatch, or a restore sets the build back meanwhile, `build` exits with 3,
   and queries keep reading the table.
@@ -42,4 +52,5 @@
   has begun is saved there, and the next one stops the command with exit code 3.
 - Each new file in the store gets the permissions that `head` has, whatever its writer's umask.
 - The store's folder is its own. Whenever a segment is written, what a killed writer left half
-  written is removed, and so is any file that's named like a segment and isn't in use.
+  written is removed, and so is any file that's named like a segment and isn't in use. Its files
+  can't be links, and a restore that copies files into it has to hold the folder's flock.
