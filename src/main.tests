@@ -593,3 +593,34 @@ test "a query that meets a changed byte reports the file, and prints nothing" wi
     }
   })
 }
+
+// Calls `scene` while something else holds the lock on `path`. It lets go after a minute.
+fn while_locked(path: Path, scene: fn()) {
+  _ = tasks.all(
+    () => main_host().run_function(() => {
+      _held = io.lock(path)
+      _ = tasks.sleep(1m)
+    }),
+    () => {
+      _ = tasks.sleep(1s)
+      scene()
+    },
+  )
+}
+
+const busy = failure(3, "the store in d is busy: gave up waiting for a turn")
+
+test "an edit gives up after 30 seconds behind a writer that's stuck, and isn't made"
+    with scenarios {
+  with_store(() => {
+    add_orders(["A"])
+    before = depot("list")
+    while_locked("d/writer.lock", () => {
+      update = start_command("d update 1 --status open")
+      expect update.wait_for_exit(29.9s) is none and update.wait_for_exit(0.2s) == 3
+      expect (update.stdout(), update.stderr()) == ("", busy.stderr)
+    })
+
+    expect depot("list") == before
+  })
+}
