@@ -594,13 +594,13 @@ test "a query that meets a changed byte reports the file, and prints nothing" wi
   })
 }
 
-// Calls `scene` while something else holds the lock on `path`. It lets go after a minute.
-fn while_locked(path: Path, scene: fn()) {
+// Calls `scene` while others hold locks. Each lets go when its time has passed.
+fn while_locked(holders: [(Path, Duration)], scene: fn()) {
   _ = tasks.all(
-    () => main_host().run_function(() => {
+    () => tasks.map(holders, ((path, time)) => main_host().run_function(() => {
       _held = io.lock(path)
-      _ = tasks.sleep(1m)
-    }),
+      _ = tasks.sleep(1s + time)
+    })),
     () => {
       _ = tasks.sleep(1s)
       scene()
@@ -615,12 +615,79 @@ test "an edit gives up after 30 seconds behind a writer that's stuck, and isn't 
   with_store(() => {
     add_orders(["A"])
     before = depot("list")
-    while_locked("d/writer.lock", () => {
+    while_locked([("d/writer.lock", 1m)], () => {
       update = start_command("d update 1 --status open")
       expect update.wait_for_exit(29.9s) is none and update.wait_for_exit(0.2s) == 3
       expect (update.stdout(), update.stderr()) == ("", busy.stderr)
     })
 
     expect depot("list") == before
+  })
+}
+
+// Every command that takes a turn, and what it prints in a store that has order 1.
+table Writing | arguments: Str           | input: Str = ""          | output: Str = "" {
+  init        | "init"
+  add         | "add 2"                  | _                        | "added 2\n"
+  update      | "update 1 --status open" | _                        | "updated 1\n"
+  delete      | "delete 1"               | _                        | "deleted 1\n"
+  apply       | "apply"                  | `{"op":"delete","id":1}` | "deleted 1\n"
+  build       | "build defect"           | _                        | "defect: ready\n"
+}
+
+const queries_of_order_1: List<Text> = ["get 1", "list", "find defect A", "status", "verify"]
+
+// Returns how a command ended, and the whole seconds that it took.
+fn timed(arguments: Str, input: Str = "") -> (CommandResult, Int) {
+  start = Clock.monotonic()
+  ended = run_command("d {arguments}", input: input)
+  (ended, (Clock.monotonic() - start).seconds())
+}
+
+// Returns what each query prints. None of them may wait.
+fn prompt_answers() -> List<CommandResult> {
+  queries_of_order_1.map(query => {
+    (ended, seconds) = timed(query)
+    expect seconds == 0
+    ended
+  })
+}
+
+// The seconds for which each stays in the way.
+data Obstacles { waiter: Int = 0, writer: Int = 0, backup: Int = 0 }
+
+test "whoever is in the way, a command has its turn within 30 seconds, or gives up then for good"
+    with scenarios {
+  set_time_limit(120s)
+  command = each(Writing.all)
+  held = each(
+    Obstacles { waiter: 40 },
+    Obstacles { writer: 40 },
+    Obstacles { backup: 40 },
+    Obstacles { waiter: 12, writer: 24, backup: 36 },
+    Obstacles { waiter: 9, writer: 19, backup: 29 },
+  )
+
+  with_store(() => {
+    add_orders(["A"])
+    before = prompt_answers()
+    longest = max(held.waiter, max(held.writer, held.backup))
+    holders: List<(Path, Duration)> = [
+      ("d/queue.lock", held.waiter * 1s),
+      ("d/writer.lock", held.writer * 1s),
+      ("d/", held.backup * 1s),
+    ]
+
+    while_locked(holders.map(((path, time)) => (path, time + 0.5s)), () => {
+      expect prompt_answers() == before
+      expect timed(command.arguments, command.input)
+        == if longest < 30 {
+          (CommandResult { stdout: command.output }, longest)
+        } else {
+          (busy, 30)
+        }
+    })
+
+    if longest >= 30 { expect prompt_answers() == before }
   })
 }
