@@ -12,8 +12,6 @@
 - **Should a small store that has lost its `head` count as damaged?** Until about 64 KB has been
   written, the store is just that file. Without it, commands exit with 3 and say that there's no
   store, and `init` makes an empty one. The alternative is a marker file, so that `init` refuses.
-- **Should a writer give up waiting?** A command that's suspended in its turn, as by Ctrl-Z, holds
-  up every edit until it's resumed or killed. The alternative is a time limit, and exit code 3.
 - **Will long notes be indexed?** Every command loads a summary of each index, which grows with the
   length of the values. With an index on 100,000 notes of 2 KB, even `get` takes 0.15 s and 220 MB,
   and the index can't be dropped. The alternative is a new file layout, or a command to drop one.
@@ -26,6 +24,7 @@
 5. A build that was stopped resumes from its saved progress.
 6. Edits go on during a build, and the build finishes however steadily they come.
 7. A damaged file is reported, and is never taken for an empty one or read as other data.
+8. A command that gave up waiting has made no edit that it didn't acknowledge.
 
 ## Other rules
 - An order's number is a whole number from 1 to 2^63 - 1. It can be used again after a delete.
@@ -36,9 +35,13 @@
   unknown field. The edits before it are kept and acknowledged.
 - An edit that wasn't acknowledged is there whole or not at all. A query may see one an instant
   before it's synced.
-- A query reads the store as it was when the query began, and never waits for a writer. Writers
-  wait for each other with no time limit, and removing the lock files doesn't end the wait. A turn
-  holds an flock on the folder, so `flock DIR cp -r DIR COPY` makes a sound backup during edits.
+- A query reads the store as it was when the query began.
+- A turn holds an flock on the folder, so `flock DIR cp -r DIR COPY` makes a sound backup during
+  edits. Writers wait for it as they do for each other, and give up if it takes too long.
+- A command that's suspended in its turn, or as the next in line, keeps every writer out until it's
+  resumed or killed. Removing the lock files doesn't end a turn.
+- Writers that are waiting have the same chance at each turn, and aren't served in order. So beside
+  eight flat-out `apply`s one can wait several seconds, and a short `--wait` can run out.
 - `init` on an existing store, and `build` on a ready index, succeed and change no data. An index
   can't be dropped.
 - `--batch-size` and `--steps` apply to one run, and aren't saved with the build.

@@ -5,7 +5,7 @@ import ./invariant { is_in_step, same_stages, would_be_in_step }
 import ./orders { Edit, Field, Order, OrderId, Refusal, after_edits }
 import ./records { Index, are_indexes_of, only_changes_index, order_in, progress_in, same_orders }
 import ./storage/model { Older, reads_agree }
-import ./storage/store { Transaction, Writer }
+import ./storage/store { Busy, Transaction, Writer }
 
 // The first `saved` edits are durable. If there's a refusal, it's of the one after them.
 pub data Outcome { saved: Size, refusal: Refusal? }
@@ -16,6 +16,9 @@ pub fn save(edit writer: Writer, edits: [Edit]) -> Outcome {
   claim if succeeds {
     apply_all.calls.size == 1 and last apply_all(_, edits) returned result
   }
+
+  // Edits that gave up waiting for their turn aren't made.
+  claim if fails Busy(_) { apply_all never called and io.Folder.save never called }
 
   writer.change((edit transaction) => apply_all(edit transaction, edits))
 }

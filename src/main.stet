@@ -38,15 +38,15 @@ data Options { folder: cli.File, command: Command }
 Options is cli.Cli { folder as "DIR", command as "COMMAND" }
 
 type Command =
-  | init  // make an empty store
-  | add(Order)  // add an order
-  | update(Update)  // change some of an order's fields
-  | delete(id: OrderId)  // delete an order
-  | apply  // make the edits on standard input, which has one in JSON on each line
+  | init(Turns)  // make an empty store
+  | add(Order, Turns)  // add an order
+  | update(Update, Turns)  // change some of an order's fields
+  | delete(id: OrderId, Turns)  // delete an order
+  | apply(Turns)  // make the edits on standard input, which has one in JSON on each line
   | get(id: OrderId)  // print an order
   | list  // print every order
   | find(field: Field, value: Text, Find)  // print the orders that have a value in a field
-  | build(field: Field?, Build)  // build a field's index, or resume every unfinished build
+  | build(field: Field?, Build, Turns)  // build a field's index, or resume every unfinished build
   | status  // print how far each index has got
   | verify  // read the table, and compare each ready index with it
 
@@ -59,19 +59,28 @@ data Build {
   steps: StepCount?,             // pause each build after this many steps
 }
 
+data Turns {
+  wait: Seconds = store.usual_wait.seconds(),  // give up after waiting this long for one turn
+}
+
+Turns is cli.Cli { wait as "--wait SECONDS" }
+
+fn Turns.limit(self) -> Duration { Duration.from_seconds(@wait) }
+
+type Seconds = Int where it >= 1, "must be 1 or more"
 type StepCount = Int where it >= 1, "must be 1 or more"
 
 fn run(folder: Path, command: Command) {
   match command {
-    :init => store.create(folder)
-    :add(order) => edit_once(folder, :add(arguments.order(order)))
-    :update(update) => edit_once(folder, :update(arguments.update(update)))
-    :delete(id) => edit_once(folder, :delete(Deletion { id }))
-    :apply => edit_from_input(folder)
+    :init(turns) => store.create(folder, turns.limit())
+    :add(order, turns) => edit_once(folder, :add(arguments.order(order)), turns)
+    :update(update, turns) => edit_once(folder, :update(arguments.update(update)), turns)
+    :delete(id, turns) => edit_once(folder, :delete(Deletion { id }), turns)
+    :apply(turns) => edit_from_input(folder, turns)
     :get(id) => print_order(records.order(store.open(folder), id) else fail Refusal.missing(id))
     :list => for order in records.all_orders(store.open(folder)) { print_order(order) }
     :find(field, value, options) => find(folder, field, arguments.value(field, value), options)
-    :build(field, options) => build(folder, field, options)
+    :build(field, options, turns) => build(folder, field, options, turns)
     :status => print_status(store.open(folder))
     :verify => verify(store.open(folder))
   }
@@ -79,8 +88,8 @@ fn run(folder: Path, command: Command) {
 
 fn print_order(order: Order) { Console.print(json.encode(order)) }
 
-fn edit_once(folder: Path, take requested: Edit) {
-  var writer = store.open_writer(folder)
+fn edit_once(folder: Path, take requested: Edit, turns: Turns) {
+  var writer = store.open_writer(folder, turns.limit())
   if save_and_acknowledge(edit writer, [requested]).refusal is some(refusal) { fail refusal }
 }
 
@@ -91,8 +100,8 @@ RefusedLine is Shown {
 }
 
 // Stops at the first line that's invalid or refused, and keeps the edits before it.
-fn edit_from_input(folder: Path) {
-  var writer = store.open_writer(folder), input = io.stdin(), line_number = 1
+fn edit_from_input(folder: Path, turns: Turns) {
+  var writer = store.open_writer(folder, turns.limit()), input = io.stdin(), line_number = 1
   while edit_stream.read_group(edit input, line_number) is some(group) {
     outcome = save_and_acknowledge(edit writer, group.edits)
     line_number += outcome.saved
@@ -132,8 +141,8 @@ fn find(folder: Path, field: Field, value: Str, options: Find) {
   if options.explain { io.print_error("depot: read the {source.name}") }
 }
 
-fn build(folder: Path, named: Field?, options: Build) {
-  var writer = store.open_writer(folder)
+fn build(folder: Path, named: Field?, options: Build, turns: Turns) {
+  var writer = store.open_writer(folder, turns.limit())
   fields: List<Field> = if named is some(field) {
     [field]
   } else {

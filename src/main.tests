@@ -691,3 +691,66 @@ test "whoever is in the way, a command has its turn within 30 seconds, or gives 
     if longest >= 30 { expect prompt_answers() == before }
   })
 }
+
+test "--wait sets the limit, in whole seconds from 1 up" with scenarios {
+  command = each(Writing.all)
+  with_store(() => {
+    add_orders(["A"])
+    before = prompt_answers()
+    for wait in ["0", "-1", "1.5", "2s", "soon", ""] {
+      ended = run_command("d {command.arguments} --wait={wait}", input: command.input)
+      expect ended.exit_code == 2 and ended.stderr.contains("--wait")
+    }
+
+    while_locked([("d/", 35.5s)], () => {
+      expect timed("{command.arguments} --wait 2", command.input) == (busy, 2)
+      expect prompt_answers() == before
+      expect timed("{command.arguments} --wait {Int.max_value()}", command.input)
+        == (CommandResult { stdout: command.output }, 33)
+    })
+  })
+}
+
+test "apply waits afresh for each turn, and keeps what it acknowledged when it gives up"
+    with scenarios {
+  with_store(() => {
+    process = start_command("d apply --wait 3")
+    for id in 1..=3 {
+      while_locked([("d/", if id < 3 { 2s } else { 4s })], () => {
+        process.type_text("\{\"op\":\"add\",\"id\":{id}\}\n")
+      })
+    }
+
+    expect process.wait_for_exit(1s) == 3
+    expect (process.stdout(), process.stderr()) == ("added 1\nadded 2\n", busy.stderr)
+    expect orders_in("d") == [Order { id: 1 }, Order { id: 2 }]
+  })
+}
+
+test "wherever a build is suspended, an edit is made or gives up, and queries don't wait"
+    with scenarios {
+  set_time_limit(120s)
+  with_store(() => {
+    add_orders(["A"])
+    built = interrupted("build defect --steps 1", "", () => {
+      _ = prompt_answers()
+      (ended, seconds) = timed("update 1 --defect B --wait 1")
+      expect (ended, seconds) == (busy, 1) or (ended.stdout, seconds) == ("updated 1\n", 0)
+      write_file("acknowledged", ended.stdout)
+    })
+
+    expect built.exit_code == 0 and depot("build") == "defect: ready\n"
+    defect = if scenarios.read_file("acknowledged") == "" { "A" } else { "B" }
+    expect orders_in("d") == [Order { id: 1, defect }]
+  })
+}
+
+test "a build that gives up keeps its progress" with scenarios {
+  steps = each(1..=4)
+  with_store(() => {
+    add_orders(["A", "B"])
+    paused = depot("build defect --batch-size 1 --steps {steps}")
+    while_locked([("d/", 2s)], () => { expect run_command("d build --wait 1") == busy })
+    expect depot("status") == paused and depot("build") == "defect: ready\n"
+  })
+}

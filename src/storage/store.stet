@@ -19,6 +19,9 @@ import ./segments { Segment }
 // Every change rewrites the head, so its entries move to a segment once they're larger than this.
 const usual_head_bytes = 64 * 1024
 
+// How long a writer waits for each turn, unless it's told otherwise.
+pub const usual_wait = 30s
+
 pub data NoStore { folder: Text }
 
 pub NoStore is Shown {
@@ -33,6 +36,12 @@ pub Moved is Shown {
   }
 }
 
+pub data Busy { folder: Text }
+
+pub Busy is Shown {
+  fn text(self) -> LogLine { "the store in {@folder} is busy: gave up waiting for a turn" }
+}
+
 // The oldest segment comes first.
 data Head { segments: List<segments.Reference> = [], recent: List<Entry> = [] }
 
@@ -45,10 +54,10 @@ pub type View { folder: io.Folder, segments: List<Segment>, recent: SortedMap<Ke
 pub spec fn View.contents(self, older: Older) -> Contents { Contents { recent: @recent, older } }
 
 // Makes an empty store, unless the folder has one already.
-pub fn create(path: Path) {
+pub fn create(path: Path, wait: Duration = usual_wait) {
   io.make_folders(path)
   folder = io.Folder.open_to_edit(path)
-  _turn = take_turn(folder)
+  _turn = take_turn(folder, wait)
   head = read_head(folder) catch NoStore { .. } { Head {} }
   save_head(folder, head)
 }
@@ -215,14 +224,18 @@ pub fn Transaction.remove(edit self, take key: Key) {
 }
 
 // One process's handle for changing the store.
-pub type Writer { path: Path, transaction: Transaction, head_bytes: Size }
+pub type Writer { path: Path, transaction: Transaction, wait: Duration, head_bytes: Size }
 
-pub fn open_writer(path: Path, head_bytes: Size = usual_head_bytes) -> Writer {
+pub fn open_writer(
+  path: Path,
+  wait: Duration = usual_wait,
+  head_bytes: Size = usual_head_bytes,
+) -> Writer {
   folder = io.Folder.open_to_edit(path) catch io.Error { reason: :missing, .. } {
     fail NoStore { folder: path.display() }
   }
 
-  Writer { path, transaction: Transaction { view: view_of(folder) }, head_bytes }
+  Writer { path, transaction: Transaction { view: view_of(folder) }, wait, head_bytes }
 }
 
 // Returns the store as it is now, without holding up other writers.
@@ -232,12 +245,13 @@ pub fn Writer.latest(edit self) -> edit View fails Damaged | NoStore | io.Error 
 }
 
 // Runs `work` on the latest state while other writers wait, and returns once its writes are
-// durable. If `work` fails, none of them is made.
+// durable. If `work` fails, none of them is made. If its turn doesn't come in time, it fails with
+// `Busy` and never runs `work`.
 //
 // It saves even if nothing was written. What `work` saw may have come from a writer that was killed
 // before its sync, and the caller is about to report it as settled.
 pub fn Writer.change<T: Owned, E>(edit self, work: fn(edit Transaction) -> T fails E) -> T {
-  _turn = take_turn(@transaction.view.folder)
+  _turn = take_turn(@transaction.view.folder, @wait)
   check_still_at(@path, @transaction.view.folder)
   @transaction.view.refresh()
   outcome = work(edit @transaction)
@@ -332,16 +346,33 @@ type Locks { file: io.File, folder: io.Lock }
 // Waiters for a lock aren't served in order, so a writer that makes change after change, as a build
 // does, could keep the others out. Whoever is next holds `queue.lock` while it waits, and that
 // stops the last writer from taking another turn first.
-fn take_turn(folder: io.Folder) -> Locks {
-  _next = lock(folder, "queue.lock")
-  file = lock(folder, "writer.lock")
-  Locks { file, folder: folder.lock() }
+fn take_turn(folder: io.Folder, wait: Duration) -> Locks {
+  deadline = Clock.monotonic() + wait
+  _next = lock(folder, "queue.lock", deadline)
+  file = lock(folder, "writer.lock", deadline)
+  Locks { file, folder: keep_trying(folder, deadline, time => folder.lock(time)) }
 }
 
 // The lock lasts until the file is dropped.
-fn lock(folder: io.Folder, name: Str) -> io.File {
+fn lock(folder: io.Folder, name: Str, deadline: MonotonicTime) -> io.File {
   make_like_head(folder, name)
   file = folder.open_to_write(name, durable: false)
-  file.lock()
+  keep_trying(folder, deadline, time => file.lock(time))
   file
+}
+
+// `attempt` waits for a lock, for the time that it's given. After a second, such a wait looks less
+// and less often, and so would lose turn after turn to newer ones. So each is kept short.
+fn keep_trying<T: Owned>(
+  folder: io.Folder,
+  deadline: MonotonicTime,
+  attempt: fn(Duration) -> T fails io.Error,
+) -> T {
+  loop {
+    time = (deadline - Clock.monotonic()).clamp(0s, 500ms)
+    return attempt(time) catch io.Error { reason: :busy, .. } {
+      if Clock.monotonic() >= deadline { fail Busy { folder: folder.name } }
+      continue
+    }
+  }
 }

@@ -92,6 +92,26 @@ test "a writer that makes change after change doesn't keep another out" {
   expect turns_before == [3]
 }
 
+test "nine writers that never pause all get their turns in time" {
+  set_time_limit(120s)
+  create("d")
+
+  // They keep this up for far longer than any of them will wait.
+  until = Clock.monotonic() + 2m
+  turns = tasks.map_index(9, _ => {
+    var writer = open_writer("d"), taken = 0
+    while Clock.monotonic() < until {
+      _ = writer.change((edit _transaction) => tasks.sleep(250ms))
+      taken += 1
+    }
+
+    taken
+  })
+
+  // An even share is 53.
+  expect turns.all(taken => taken >= 25)
+}
+
 fn segment_names() -> List<Text> {
   io.list_names("d").filter(name => name.ends_with(".segment"))
 }
