@@ -754,3 +754,16 @@ test "a build that gives up keeps its progress" with scenarios {
     expect depot("status") == paused and depot("build") == "defect: ready\n"
   })
 }
+
+fn add_lines(ids: [Int]) -> Text { ids.map(id => "\{\"op\":\"add\",\"id\":{id}\}\n").join("") }
+
+test "orders that were added while a scan was paused don't lengthen its steps" with scenarios {
+  with_store(() => {
+    add_orders(["A", "B", "A"])
+    _ = depot("build defect --batch-size 1 --steps 1")
+    _ = depot("apply", add_lines([4, 5, 6, 7, 8]) + `{"op":"update","id":1,"defect":"C"}`)
+    expect depot("build --batch-size 2 --steps 2")
+      == "defect: scanned up to order 5, 1 in the side log\n"
+    expect depot("build") == "defect: ready\n" and found("defect A") == "[3] from the index"
+  })
+}
