@@ -767,3 +767,38 @@ test "orders that were added while a scan was paused don't lengthen its steps" w
     expect depot("build") == "defect: ready\n" and found("defect A") == "[3] from the index"
   })
 }
+
+type SmallId = Int where 1 <= it <= 40
+type SmallCount = Int where 1 <= it <= 3
+
+// Some orders are added, and then a build is run while nobody edits.
+data Session { adds: List<SmallId>, size: SmallCount, steps: SmallCount }
+
+// The version before --wait wrote this store, so never write it again. It had orders 1 to 3, and
+// then 4 to 8 were added while its scan was paused after order 1.
+const paused_store = embed "golden/paused/"
+
+test "while nobody edits, each step scans just one batch, whatever was added before" (
+  sessions: List<Session>,
+) with scenarios {
+  with_store(() => {
+    for (name, contents) in paused_store { write_file("d/{name}", contents) }
+    var table = Set.of([1, 2, 3, 4, 5, 6, 7, 8]), scanned = 1
+    for session in sessions {
+      var added = List<Int>()
+      for id in session.adds {
+        if table.add(id) { added.push(id) }
+      }
+
+      _ = depot("apply", add_lines(added))
+      ahead = table.keys().filter(id => id > scanned).sorted()
+      stage = depot("build --batch-size {session.size} --steps {session.steps}")
+      scanned = ahead.get(session.size * session.steps - 1) else {
+        expect not stage.contains("scanned")
+        return
+      }
+
+      expect stage.starts_with("defect: scanned up to order {scanned},")
+    }
+  })
+}
