@@ -5,10 +5,6 @@
   the user chooses, and five text fields: tram, defect, status, mechanic and note.
 - **Who restarts a build after a kill?** There is no daemon, so the user runs `build` again. Until
   then the index isn't used, and edits keep going into its side log.
-- **Should a resumed scan keep to `--batch-size`?** Orders that are added ahead of a paused scan all
-  join its next batch, whatever size is asked for. After a million such adds with 500-byte notes,
-  that batch holds up edits for 1.5 s and takes 765 MB, and a machine with less can't resume the
-  build. The alternative is to count only the adds that come while a build is running.
 - **Should a small store that has lost its `head` count as damaged?** Until about 64 KB has been
   written, the store is just that file. Without it, commands exit with 3 and say that there's no
   store, and `init` makes an empty one. The alternative is a marker file, so that `init` refuses.
@@ -22,7 +18,7 @@
 3. An index is called ready only when it matches the table exactly, and it goes on matching.
 4. A query gives the same answer with or without an index, and reads the table until one is ready.
 5. A build that was stopped resumes from its saved progress.
-6. Edits go on during a build, and the build finishes however steadily they come.
+6. Edits go on during a build, and one that's left running finishes however steadily they come.
 7. A damaged file is reported, and is never taken for an empty one or read as other data.
 8. A command that gave up waiting has made no edit that it didn't acknowledge.
 
@@ -45,6 +41,8 @@
 - `init` on an existing store, and `build` on a ready index, succeed and change no data. An index
   can't be dropped.
 - `--batch-size` and `--steps` apply to one run, and aren't saved with the build.
+- A step of the scan takes `--batch-size` orders, and one more for each that was added ahead of it
+  since the same run's last step. So a build that's run a few steps at a time may fall behind.
 - The final check is one step, which keeps the field's values in memory, and starts again if it's
   killed. If it finds a mismatch, or a restore sets the build back meanwhile, `build` exits with 3,
   and queries keep reading the table.

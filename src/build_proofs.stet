@@ -99,10 +99,18 @@ pub proof fn a_merged_index_is_exact(progress: Progress, order: Watched) {
   claim order.logged is none and is_in_step(:ready, order)
 }
 
-// Each order that's added ahead of the scan makes the next batch one longer.
-pub proof fn adds_cannot_outrun_the_scan(scan: Scan, id: OrderId, size: BatchSize) {
-  require id > scan.after and size + scan.added < Int.max_value()
+// Each order that's added ahead of the scan makes a run's next batch one longer, once a step of
+// that run has left the scan at `was`.
+pub proof fn adds_cannot_outrun_the_scan(was: Scan, scan: Scan, id: OrderId, size: BatchSize) {
+  require id > scan.after and was.added <= scan.added and size + scan.added < Int.max_value()
   claim if Progress.scanning(scan).after_add(id) returns next {
-    next.batch_limit(size) == size + scan.added + 1
+    next.batch_limit(size, Progress.scanning(was)) == size + (scan.added - was.added) + 1
+  }
+}
+
+// Another run's batch can't hide those adds from it.
+pub proof fn a_batch_keeps_the_count(scan: Scan, batch: [OrderId], limit: BatchSize) {
+  claim if Progress.scanning(scan).after_batch(batch, limit) is :scanning(next) {
+    next.added == scan.added
   }
 }

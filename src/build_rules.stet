@@ -10,7 +10,8 @@ pub type BatchSize = Int where it >= 1, "must be 1 or more"
 // The id of the last order that a stage has dealt with, or 0 at its start.
 pub type Position = Int where it >= 0
 
-// `added` counts the orders that have been added ahead of the scan since its last batch.
+// `added` counts the orders that have been added ahead of the scan. No batch resets it, since each
+// run of the build goes by how far it has risen since that run's own last step.
 pub data Scan { after: Position = 0, added: Size = 0 }
 
 // A build goes through these stages in order.
@@ -66,10 +67,17 @@ pub fn Progress.after_add(self, id: OrderId) -> Progress {
   self
 }
 
-// Returns how many orders the next batch takes. A scan also takes as many as were added ahead of
-// it, so that it gains a whole batch each time, however fast they come.
-pub fn Progress.batch_limit(self, size: BatchSize) -> BatchSize {
-  added = if self is :scanning(scan) { scan.added } else { 0 }
+// Returns how many orders a run's next batch takes. `previous` is where its last step left the
+// build, if it has taken one. A scan also takes as many as have been added ahead of it since then,
+// so that it gains a whole batch each time, however fast they come.
+pub fn Progress.batch_limit(self, size: BatchSize, previous: Progress?) -> BatchSize {
+  // Nothing that was added before a run's first step lengthens any of its steps.
+  claim if previous is none or previous == self { result == size }
+
+  (:scanning(now), some(:scanning(was))) = (self, previous) else return size
+
+  // The count can fall if a backup is restored, or an earlier version takes a step.
+  added = max(now.added - was.added, 0)
   size.checked_add(added) else Int.max_value()  // No table is that large, so this takes it all.
 }
 
@@ -90,7 +98,11 @@ pub fn Progress.after_batch(self, batch: [OrderId], limit: BatchSize) -> Progres
 
   last = if batch.size < limit { none } else { batch.last() }
   match self {
-    :scanning(_) => if last is some(id) { :scanning(Scan { after: id }) } else { :merging(0) }
+    :scanning(scan) => if last is some(id) {
+      :scanning(Scan { ..scan, after: id })
+    } else {
+      :merging(0)
+    }
     :merging(_) => if last is some(id) { :merging(id) } else { :checking }
     :checking | :ready => self
   }

@@ -15,5 +15,9 @@ test "the side log remembers the value that was scanned through later edits" {
 }
 
 test "the largest batch size can be used after an add" {
-  expect halfway.after_add(9).batch_limit(Int.max_value()) == Int.max_value()
+  expect halfway.after_add(9).batch_limit(Int.max_value(), halfway) == Int.max_value()
+}
+
+test "a scan that was set back under a running build takes a plain batch" {
+  expect halfway.batch_limit(2, Progress.scanning(Scan { after: 9, added: 7 })) == 2
 }

@@ -24,10 +24,16 @@ pub fn unfinished(view: View) -> List<Field> {
 }
 
 // Takes the build's next step, or starts it if the field has no index. Returns the new progress.
-pub fn step(edit writer: Writer, field: Field, size: BatchSize) -> Progress {
+// To keep up with edits, a run passes that to its next step as `previous`.
+pub fn step(
+  edit writer: Writer,
+  field: Field,
+  size: BatchSize,
+  previous: Progress? = none,
+) -> Progress {
   view = writer.latest()
   if records.progress(view, field) is not some(:checking) {
-    return writer.change((edit transaction) => run_batch(edit transaction, field, size))
+    return writer.change((edit transaction) => run_batch(edit transaction, field, size, previous))
   }
 
   // Edits go on during the check. By now each one changes the index and the table together, so an
@@ -60,7 +66,12 @@ fn mark_ready(edit transaction: Transaction, field: Field) {
   records.set_progress(edit transaction, field, :ready)
 }
 
-fn run_batch(edit transaction: Transaction, field: Field, size: BatchSize) -> Progress {
+fn run_batch(
+  edit transaction: Transaction,
+  field: Field,
+  size: BatchSize,
+  previous: Progress?,
+) -> Progress {
   claim every older: Older {
     if succeeds and reads_agree(older) {
       has_saved(old transaction.contents(older), transaction.contents(older), field, result)
@@ -76,7 +87,7 @@ fn run_batch(edit transaction: Transaction, field: Field, size: BatchSize) -> Pr
   }
 
   progress = records.progress(transaction.view, field) else Progress.scanning(Scan {})
-  limit = progress.batch_limit(size)
+  limit = progress.batch_limit(size, previous)
   batch = match progress {
     :scanning(scan) => scan_batch(edit transaction, field, scan, limit)
     :merging(after) => merge_batch(edit transaction, field, after, limit)

@@ -57,15 +57,35 @@ test "edits during the scan are logged, and then merged with what was scanned" {
 
 test "a build finishes though more than a batch is edited between any two steps" {
   var writer = with_orders([1, 2, 3, 4, 5, 6, 1_000_000]), next_id = 7
+  var previous: Progress? = none
 
   // Seven orders take four batches of two. Eleven edits fall behind the scan, and take six more.
   for steps in 1..=10 {
-    progress = step(edit writer, :defect, 2)
+    progress = step(edit writer, :defect, 2, previous)
+    previous = progress
     expect (progress is :scanning(_)) == (steps < 4) and (progress is :checking) == (steps == 10)
     for _ in 0..5 {
       make(edit writer, [add(next_id, "A"), update(next_id - 6, "changed for {next_id}")])
       next_id += 1
     }
+  }
+}
+
+test "a running scan keeps up with adds, though short runs take steps in between" {
+  var writer = with_orders([1, 2, 3, 4, 5, 6, 7, 8, 9]), next_id = 10
+  var progress = step(edit writer, :defect, 2)
+
+  // Seven orders are left, and each round gains three on them.
+  for round in 1..=3 {
+    for _ in 0..5 {
+      make(edit writer, [add(next_id, "A")])
+      next_id += 1
+    }
+
+    var short_run = restart()
+    _ = step(edit short_run, :defect, 1)
+    progress = step(edit writer, :defect, 2, progress)
+    expect (progress is :scanning(_)) == (round < 3)
   }
 }
 

@@ -150,9 +150,9 @@ fn build(folder: Path, named: Field?, options: Build, turns: Turns) {
   }
 
   for field in fields {
-    var steps = 1
-    while building.step(edit writer, field, options.batch_size) is not :ready
-        and steps != options.steps {
+    var progress = building.step(edit writer, field, options.batch_size), steps = 1
+    while progress is not :ready and steps != options.steps {
+      progress = building.step(edit writer, field, options.batch_size, progress)
       steps += 1
     }
   }

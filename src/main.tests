@@ -802,3 +802,43 @@ test "while nobody edits, each step scans just one batch, whatever was added bef
     }
   })
 }
+
+test "a build that's left running ends, though more than a batch is added for each step"
+    with scenarios {
+  with_store(() => {
+    _ = depot("apply", add_lines(List.filled_by(20, at => at + 1)))
+    builder = start_command("d build defect --batch-size 1")
+    var rounds = 0
+    while builder.wait_for_exit(0s) is none {
+      rounds += 1
+      expect rounds <= 60
+      _ = depot("apply", add_lines(List.filled_by(10, at => 20 + 10 * rounds + at)))
+    }
+
+    expect rounds > 1 and builder.stdout() == "defect: ready\n"
+  })
+}
+
+test "a store is made beside other files, and its build is paused, resumed and used"
+    with scenarios {
+  scenarios.run(main, autostart: false, () => {
+    write_file("d/readme.txt", "Work orders go here.\n")
+    defects = ["BRK-02", "DOOR-1", "BRK-02", "PAN-3", "PAN-3", "PAN-3", "BRK-02", "PAN-3"]
+    adds =
+      List.filled_by(8, at => "\{\"op\":\"add\",\"id\":{at + 1},\"defect\":\"{defects[at]}\"\}\n")
+    expect depot("init --wait 5") == ""
+    expect depot("apply --wait 1", adds[..3].join("")) == "added 1\nadded 2\nadded 3\n"
+    expect depot("build defect --batch-size 1 --steps 1")
+      == "defect: scanned up to order 1, 0 in the side log\n"
+
+    expect depot("apply", adds[3..].join("") + `{"op":"update","id":1,"defect":"BRK-07"}` + "\n")
+      == "added 4\nadded 5\nadded 6\nadded 7\nadded 8\nupdated 1\n"
+    expect depot("build --batch-size 2 --steps 2")
+      == "defect: scanned up to order 5, 1 in the side log\n"
+
+    refused = run_command("d add 9 --defect BRK-02 --wait 0")
+    expect (refused.exit_code, refused.stdout) == (2, "") and refused.stderr.contains("wait")
+    expect depot("build --wait 60") == "defect: ready\n"
+    expect found("defect BRK-02") == "[3, 7] from the index"
+  })
+}
