@@ -842,3 +842,15 @@ test "a store is made beside other files, and its build is paused, resumed and u
     expect found("defect BRK-02") == "[3, 7] from the index"
   })
 }
+
+const lost_head = failure(3, "the store is damaged: d/head is missing or has been changed")
+
+fn remove_file(name: Str) { main_host().run_function(() => io.remove("d/{name}")) }
+
+test "a small store that has lost its head isn't taken for no store" with scenarios {
+  with_store(() => {
+    _ = depot("add 1")
+    remove_file("head")
+    expect run_command("d list") == lost_head and run_command("d init") == lost_head
+  })
+}
