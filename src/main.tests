@@ -854,3 +854,51 @@ test "a small store that has lost its head isn't taken for no store" with scenar
     expect run_command("d list") == lost_head and run_command("d init") == lost_head
   })
 }
+
+type Origin = small | large | earlier_small | earlier_large
+
+// Leaves a store in d that has order 1.
+fn make_store(origin: Origin) {
+  match origin {
+    :small => for command in ["init", "add 1"] { _ = depot(command) }
+    :large => _ = make_large_store("d", "A")
+    :earlier_small => for (name, contents) in building_store { write_file("d/{name}", contents) }
+    :earlier_large => for (name, contents) in built_store { write_file("d/{name}", contents) }
+  }
+}
+
+// Returns the files that can hold orders, with the head last.
+fn data_files() -> List<(Text, List<u8>)> {
+  main_host().run_function(() => {
+    names = io.list_names("d").filter(name => name == "head" or name.ends_with(".segment"))
+    names.map(name => (name, io.read("d/{name}")))
+  })
+}
+
+test "whichever files a store loses, every command reports it until they're put back"
+    with scenarios {
+  set_time_limit(120s)
+  origin = each(Origin.all)
+  change = each(Writing.init, Writing.update, Writing.apply, Writing.build)
+  scenarios.run(main, autostart: false, () => {
+    make_store(origin)
+    _ = depot(change.arguments, change.input)
+    before = prompt_answers()
+    lost = data_files().filter(_ => each(false, true))
+    (reported, _) = lost.last() else return
+    for (name, _) in lost { remove_file(name) }
+    if each(false, true) {
+      for name in ["queue.lock", "writer.lock"] { remove_file(name) }
+    }
+
+    left = data_files()
+    damaged = failure(3, "the store is damaged: d/{reported} is missing or has been changed")
+    for command in Writing.all {
+      expect run_command("d {command.arguments}", input: command.input) == damaged
+    }
+
+    expect prompt_answers().all(answer => answer == damaged) and data_files() == left
+    for (name, contents) in lost { write_file("d/{name}", contents) }
+    expect prompt_answers() == before and depot("add 9") == "added 9\n"
+  })
+}
