@@ -5,9 +5,6 @@
   the user chooses, and five text fields: tram, defect, status, mechanic and note.
 - **Who restarts a build after a kill?** There is no daemon, so the user runs `build` again. Until
   then the index isn't used, and edits keep going into its side log.
-- **Should a small store that has lost its `head` count as damaged?** Until about 64 KB has been
-  written, the store is just that file. Without it, commands exit with 3 and say that there's no
-  store, and `init` makes an empty one. The alternative is a marker file, so that `init` refuses.
 - **Will long notes be indexed?** Every command loads a summary of each index, which grows with the
   length of the values. With an index on 100,000 notes of 2 KB, even `get` takes 0.15 s and 220 MB,
   and the index can't be dropped. The alternative is a new file layout, or a command to drop one.
@@ -21,6 +18,7 @@
 6. Edits go on during a build, and one that's left running finishes however steadily they come.
 7. A damaged file is reported, and is never taken for an empty one or read as other data.
 8. A command that gave up waiting has made no edit that it didn't acknowledge.
+9. A store that has lost a file that held its orders is never taken for an empty or a new one.
 
 ## Other rules
 - An order's number is a whole number from 1 to 2^63 - 1. It can be used again after a delete.

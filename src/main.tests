@@ -332,7 +332,8 @@ test "after a kill or a disk failure, the next segment clears away what was left
     _ = depot("apply", large_update(1, "D"))
 
     names = main_host().run_function(() => io.list_names("d"))
-    expect names[0].ends_with(".segment") and names[1..] == ["head", "queue.lock", "writer.lock"]
+    expect names[0].ends_with(".segment")
+      and names[1..] == ["head", "queue.lock", "store.marker", "writer.lock"]
   })
 }
 
@@ -900,5 +901,41 @@ test "whichever files a store loses, every command reports it until they're put 
     expect prompt_answers().all(answer => answer == damaged) and data_files() == left
     for (name, contents) in lost { write_file("d/{name}", contents) }
     expect prompt_answers() == before and depot("add 9") == "added 9\n"
+  })
+}
+
+test "whatever fails in an init and the first add, init works and a lost head is noticed"
+    with scenarios {
+  set_time_limit(120s)
+  scenarios.run(main, autostart: false, () => {
+    added = simulate(() => {
+      _ = run_command("d init")
+      run_command("d add 1")
+    })
+
+    power_loss()
+    if added.stdout == "" { expect depot("init") == "" }
+    remove_file("head")
+    expect run_command("d init") == lost_head
+  })
+}
+
+test "a store that's made during a command is never taken for a damaged one" with scenarios {
+  set_time_limit(120s)
+  command = each("list", "build", "init")
+  scenarios.run(main, autostart: false, () => {
+    write_file("d/readme.txt", "")
+    ended = interrupted(command, "", () => { expect depot("init") == "" })
+    no_store = failure(3, "there's no store in d: make one with init")
+    expect ended == CommandResult {} or (command != "init" and ended == no_store)
+  })
+}
+
+test "a damaged store can be put aside, and a new one made in its place" with scenarios {
+  with_store(() => {
+    _ = depot("add 1")
+    remove_file("head")
+    main_host().run_function(() => io.rename("d", "damaged"))
+    expect depot("init") == "" and depot("list") == ""
   })
 }

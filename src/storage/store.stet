@@ -19,6 +19,9 @@ import ./segments { Segment }
 // Every change rewrites the head, so its entries move to a segment once they're larger than this.
 const usual_head_bytes = 64 * 1024
 
+// This empty file says that the folder has had a head, so that a lost one is noticed.
+const marker = "store.marker"
+
 // How long a writer waits for each turn, unless it's told otherwise.
 pub const usual_wait = 30s
 
@@ -53,13 +56,26 @@ pub type View { folder: io.Folder, segments: List<Segment>, recent: SortedMap<Ke
 
 pub spec fn View.contents(self, older: Older) -> Contents { Contents { recent: @recent, older } }
 
-// Makes an empty store, unless the folder has one already.
+// Makes an empty store, unless the folder has one already. It fails if that one has lost a file.
 pub fn create(path: Path, wait: Duration = usual_wait) {
   io.make_folders(path)
   folder = io.Folder.open_to_edit(path)
   _turn = take_turn(folder, wait)
   head = read_head(folder) catch NoStore { .. } { Head {} }
+  for reference in head.segments { _ = segments.open(folder, reference) }
   save_head(folder, head)
+  mark_as_store(folder)
+}
+
+// The folder has to have a head.
+fn mark_as_store(folder: io.Folder) {
+  if folder.exists(marker) { return }
+
+  // An init may have been killed before its sync. If a power cut then kept the marker and not the
+  // head, a store that was never made would count as damaged.
+  folder.sync()
+  make_like_head(folder, marker)
+  folder.sync()
 }
 
 pub fn open(path: Path) -> View {
@@ -106,8 +122,12 @@ fn View.open_segments(edit self, wanted: [segments.Reference]) {
 fn read_head(folder: io.Folder) -> Head {
   damaged = Damaged { file: folder.name_of("head") }
   sealed = folder.read("head") catch io.Error { reason: :missing, .. } {
-    if folder.list_names().any(name => segments.is_file_name(name)) { fail damaged }
-    fail NoStore { folder: folder.name }
+    if not folder.list_names().any(name => name == marker or segments.is_file_name(name)) {
+      fail NoStore { folder: folder.name }
+    }
+
+    // The store may have been made just now, since readers take no lock.
+    folder.read("head") catch io.Error { reason: :missing, .. } { fail damaged }
   }
 
   bytes.try_decode<Head>(unseal(sealed) else fail damaged) else fail damaged
@@ -254,6 +274,7 @@ pub fn Writer.change<T: Owned, E>(edit self, work: fn(edit Transaction) -> T fai
   _turn = take_turn(@transaction.view.folder, @wait)
   check_still_at(@path, @transaction.view.folder)
   @transaction.view.refresh()
+  mark_as_store(@transaction.view.folder)  // An earlier version or a killed init leaves no marker.
   outcome = work(edit @transaction)
   @transaction.view.commit(@path, @head_bytes)
   outcome

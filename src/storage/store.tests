@@ -262,7 +262,8 @@ test "what a killed writer left is removed with the next segment, and other file
 
   var writer = open_writer("d", head_bytes: 0)
   writer.change((edit transaction) => transaction.put(key(0), [0]))
-  expect io.list_names("d") == ["000001.segment", "head", "notes.txt", "queue.lock", "writer.lock"]
+  expect io.list_names("d")
+    == ["000001.segment", "head", "notes.txt", "queue.lock", "store.marker", "writer.lock"]
 }
 
 // Makes a store whose one segment has `byte` under the key 0.
@@ -320,7 +321,7 @@ test "every file has the store's own mode and group, whoever makes it" {
   create("d")
   file_details.chown("d/head", none, 7)
   file_details.chmod("d/head", mode)
-  for name in ["queue.lock", "writer.lock"] { io.remove("d/{name}") }
+  for name in ["queue.lock", "store.marker", "writer.lock"] { io.remove("d/{name}") }
   if each(false, true) {
     io.save_private("d/000001.segment", "left by a killed writer")
   }
