@@ -287,6 +287,18 @@ test "verify reports an index that doesn't match the table" with scenarios {
   })
 }
 
+test "find reports an index entry that the table doesn't bear out" with scenarios {
+  with_store(() => {
+    add_orders(["A", "B"])
+    _ = depot("build defect")
+    tamper(:defect, 2, Effect { list: "A" })
+    expect run_command("d find defect A") == CommandResult {
+      ..failure(3, "the index on defect doesn't match the table"),
+      stdout: depot("get 1"),
+    }
+  })
+}
+
 test "a build that finds a mismatch reports it, and queries keep reading the table" with scenarios {
   with_store(() => {
     add_orders(["A", "A"])
