@@ -92,6 +92,13 @@ test "queries match a plain table at every point of two builds" (
   expect_answers(model, ready)
 }
 
+// Lists an order in an index and leaves the table alone, as only a bug could.
+fn plant_entry(edit writer: store.Writer, field: Field, id: OrderId, value: Str) {
+  writer.change((edit transaction) => {
+    records.write_effect(edit transaction, field, id, Effect { list: value }, was_logged: false)
+  })
+}
+
 // The table has order 2 with the defect A, and orders 4 and 6 with B.
 table StaleEntry    | id: OrderId {
   changed_order     | 2
@@ -110,15 +117,7 @@ test "a query stops at an index entry that the table doesn't bear out" {
   ]
   _ = editing.save(edit writer, orders.map(order => :add(order)))
   while building.step(edit writer, :defect, 5) is not :ready {}
-  writer.change((edit transaction) => {
-    records.write_effect(
-      edit transaction,
-      :defect,
-      stale.id,
-      Effect { list: "B" },
-      was_logged: false,
-    )
-  })
+  plant_entry(edit writer, :defect, stale.id, "B")
 
   sim.allow_panics(1)
   expect tasks.isolated(() => {
@@ -127,4 +126,38 @@ test "a query stops at an index entry that the table doesn't bear out" {
 
   // Only the orders before that entry have been given out.
   expect Fs.files.get("found")?.utf8() == if stale is :after_every_order { "4\n6\n" } else { none }
+}
+
+// An order, or an index entry.
+data Listing { id: SmallId, word: Word }
+
+test "a query gives the table's orders up to any wrong index entry, and then reports it" (
+  listings: List<Listing>,
+  planted: List<Listing>,
+  on_status: Bool,
+) {
+  field: Field = if on_status { :status } else { :defect }
+  model = Map.of(listings, listing => (listing.id, listing.word))
+  store.create("d")
+  var writer = store.open_writer("d", head_bytes: 150)
+  for id, word in model {
+    _ = editing.save(edit writer, [:add(Order { id, defect: word.text, status: word.text })])
+  }
+
+  while building.step(edit writer, field, 5) is not :ready {}
+  for entry in planted { plant_entry(edit writer, field, entry.id, entry.word.text) }
+
+  view = store.open("d")
+  for word in Word.all {
+    matching = model.filter((_, held) => held == word).keys().sorted()
+    wrong = planted.filter(entry => entry.word == word and not matching.has(entry.id))
+    var found = List<SmallId>(), report = ""
+    _ = find(view, field, word.text, order => found.push(SmallId(order.id))) catch e {
+      report = "{e}"
+    }
+
+    expect found == matching.filter(id => wrong.all(entry => id < entry.id))
+    mismatch = "the index on {field.name} doesn't match the table"
+    expect report == if wrong.is_empty() { "" } else { mismatch }
+  }
 }
