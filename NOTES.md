@@ -44,8 +44,8 @@
 - The final check is one step, which keeps the field's values in memory, and starts again if it's
   killed. If it finds a mismatch, or a restore sets the build back meanwhile, `build` exits with 3,
   and queries keep reading the table.
-- `verify` stops at the first index that doesn't match, and exits with 3. If `find` meets an index
-  entry that the table doesn't bear out, it stops there with a panic, which exits with 101.
+- `verify` stops at the first index that doesn't match, and exits with 3. So does `find` at an
+  index entry that the table doesn't bear out, having printed only the orders before it.
 - A store that an earlier version wrote stays readable, with its indexes and unfinished builds.
 - A command keeps to the folder that it opened. If that's moved or replaced meanwhile, a change that
   has begun is saved there, and the next one stops the command with exit code 3.

@@ -1,4 +1,5 @@
 // Finds the orders that have a value in a field.
+import ./checking { Mismatch }
 import ./invariant { is_in_step, value_in }
 import ./orders { Field, Order, OrderId }
 import ./records { is_listed_in, order_in }
@@ -7,7 +8,8 @@ import ./storage/store { View }
 
 pub type Source = index | table
 
-// Visits the matching orders by ascending id, and returns where it found them.
+// Visits the matching orders by ascending id, and returns where it found them. It stops with
+// `Mismatch` at an index entry that the table doesn't bear out.
 pub fn find<E>(view: View, field: Field, value: Str, visit: fn(Order) fails E) -> Source {
   // An index is read only if it's ready.
   claim before records.entries_under(_, indexed, _) {
@@ -68,8 +70,8 @@ pub fn find<E>(view: View, field: Field, value: Str, visit: fn(Order) fails E) -
     }
 
     table.skip_to(id)
-    order = table.next() else panic("a ready index lists an order after the last one")
-    if order.id != id or order.value(field) != value { panic("a ready index has a stale entry") }
+    order = table.next() else fail Mismatch { field }
+    if order.id != id or order.value(field) != value { fail Mismatch { field } }
     give(order, visit)
   }
 

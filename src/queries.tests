@@ -1,7 +1,4 @@
-import io
-import sim
 import system { FakeDisk }
-import tasks
 import ./build_rules { Effect }
 import ./building
 import ./editing
@@ -119,13 +116,13 @@ test "a query stops at an index entry that the table doesn't bear out" {
   while building.step(edit writer, :defect, 5) is not :ready {}
   plant_entry(edit writer, :defect, stale.id, "B")
 
-  sim.allow_panics(1)
-  expect tasks.isolated(() => {
-    find(store.open("d"), :defect, "B", order => io.append_lines("found", "{order.id}\n"))
-  }) fails tasks.StopReport { reason: :panic, .. }
+  var found = List<Int>()
+  expect find(store.open("d"), :defect, "B", order => found.push(order.id)) fails Mismatch {
+    field: :defect,
+  }
 
   // Only the orders before that entry have been given out.
-  expect Fs.files.get("found")?.utf8() == if stale is :after_every_order { "4\n6\n" } else { none }
+  expect found == if stale is :after_every_order { [4, 6] } else { [] }
 }
 
 // An order, or an index entry.
