@@ -1,13 +1,7 @@
 # Notes
 
 ## Open questions about the spec
-- **What is in a work order?** The spec names only the defect code. Here an order has a number that
-  the user chooses, and five text fields: tram, defect, status, mechanic and note.
-- **Who restarts a build after a kill?** There is no daemon, so the user runs `build` again. Until
-  then the index isn't used, and edits keep going into its side log.
-- **Will long notes be indexed?** Every command loads a summary of each index, which grows with the
-  length of the values. With an index on 100,000 notes of 2 KB, even `get` takes 0.15 s and 220 MB,
-  and the index can't be dropped. The alternative is a new file layout, or a command to drop one.
+None.
 
 ## Rules that must always hold
 1. An edit that was acknowledged is never lost, whenever the process is killed or the power fails.
@@ -36,8 +30,12 @@
   resumed or killed. Removing the lock files doesn't end a turn.
 - Writers that are waiting have the same chance at each turn, and aren't served in order. So beside
   eight flat-out `apply`s one can wait several seconds, and a short `--wait` can run out.
-- `init` on an existing store, and `build` on a ready index, succeed and change no data. An index
-  can't be dropped.
+- Each step of a build takes one turn like any other writer's, so busy editors slow a build down.
+- `init` on an existing store, and `build` on a ready index, succeed and change no data.
+- An index can't be dropped. Every command loads a summary of each, which grows with the length of
+  its values. With an index on 100,000 notes of 2 KB, even `get` takes 0.15 s and 220 MB.
+- Nothing restarts a build that was killed or gave up: the user runs `build` again. Until then the
+  index isn't used, and edits behind an unfinished scan keep going into its side log.
 - `--batch-size` and `--steps` apply to one run, and aren't saved with the build.
 - A step of the scan takes `--batch-size` orders, and one more for each that was added ahead of it
   since the same run's last step. So a build that's run a few steps at a time may fall behind.
@@ -49,6 +47,8 @@
 - A store that an earlier version wrote stays readable, with its indexes and unfinished builds.
 - A command keeps to the folder that it opened. If that's moved or replaced meanwhile, a change that
   has begun is saved there, and the next one stops the command with exit code 3.
+- A running `apply` doesn't notice if its segments are deleted, and goes on acknowledging edits. The
+  next command reports the damage.
 - Each new file in the store gets the permissions that `head` has, whatever its writer's umask.
 - The store's folder is its own. Whenever a segment is written, what a killed writer left half
   written is removed, and so is any file that's named like a segment and isn't in use. Its files
