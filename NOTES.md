@@ -13,12 +13,22 @@ None.
 7. A damaged file is reported, and is never taken for an empty one or read as other data.
 8. A command that gave up waiting has made no edit that it didn't acknowledge.
 9. A store that has lost a file that held its orders is never taken for an empty or a new one.
+10. A search gives exactly the orders that meet all its conditions, each once and by number,
+    whichever indexes are ready or half built. Its counts are of those same orders.
+11. Rules 2 to 6 hold for an index on several fields too, and its values never run together.
+12. Once an index on several fields has been started, no version that wouldn't keep it up to date
+    can edit the store.
 
 ## Other rules
 - An order's number is a whole number from 1 to 2^63 - 1. It can be used again after a delete.
 - A field that `add` isn't given is empty, and one that `update` isn't given keeps its value.
 - A field holds any UTF-8 text. Other bytes are refused, with exit code 2.
-- `find` compares exactly, so case and spaces count. The empty text is a value like any other.
+- `find` and `search` compare exactly, so case and spaces count. The empty text is a value like any
+  other, and every value begins with it.
+- Conditions that contradict each other aren't an error: the search finds nothing. With no matches,
+  `--count` prints 0, and `--count-by` prints nothing.
+- Indexes are listed by comparing their fields in turn, in the order tram, defect, status, mechanic,
+  note. So `tram` comes before `tram,status`, and that before `defect`.
 - `apply` stops at the first line that's refused or invalid, which includes a blank line or an
   unknown field. The edits before it are kept and acknowledged.
 - An edit that wasn't acknowledged is there whole or not at all. A query may see one an instant
@@ -39,11 +49,12 @@ None.
 - `--batch-size` and `--steps` apply to one run, and aren't saved with the build.
 - A step of the scan takes `--batch-size` orders, and one more for each that was added ahead of it
   since the same run's last step. So a build that's run a few steps at a time may fall behind.
-- The final check is one step, which keeps the field's values in memory, and starts again if it's
+- The final check is one step, which keeps the indexed values in memory, and starts again if it's
   killed. If it finds a mismatch, or a restore sets the build back meanwhile, `build` exits with 3,
   and queries keep reading the table.
-- `verify` stops at the first index that doesn't match, and exits with 3. So does `find` at an
-  index entry that the table doesn't bear out, having printed only the orders before it.
+- `verify` stops at the first index that doesn't match, and exits with 3. So do `find` and `search`
+  at an index entry that the table doesn't bear out, having printed only matching orders up to that
+  entry's number, and no count.
 - A store that an earlier version wrote stays readable, with its indexes and unfinished builds.
 - A command keeps to the folder that it opened. If that's moved or replaced meanwhile, a change that
   has begun is saved there, and the next one stops the command with exit code 3.
