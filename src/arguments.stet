@@ -3,12 +3,24 @@
 // An argument comes with escapes for the bytes that aren't UTF-8, and for the characters that look
 // like those escapes. That suits a file's name, but an order must never hold one.
 import system
+import ./conditions { Condition, Operator }
 import ./orders { Field, Order, Update }
 
 pub data NotUtf8 { field: Field }
 
 pub NotUtf8 is Shown {
   fn text(self) -> LogLine { "the {@field.name} isn't UTF-8 text" }
+}
+
+pub type BadCondition = no_operator(argument: Text) | unknown_field(name: Text)
+
+pub BadCondition is Shown {
+  fn text(self) -> LogLine {
+    match self {
+      :no_operator(argument) => "the condition {argument} has no =, != or ^="
+      :unknown_field(name) => "there's no field {name}: use tram, defect, status, mechanic or note"
+    }
+  }
 }
 
 pub fn value(field: Field, argument: Str) -> Text {
@@ -35,4 +47,19 @@ pub fn update(given: Update) -> Update {
     mechanic: given.mechanic.map(argument => value(:mechanic, argument)),
     note: given.note.map(argument => value(:note, argument)),
   }
+}
+
+// The first `=` ends the operator, so the value can hold more of them.
+pub fn condition(argument: Str) -> Condition {
+  (start, some(given)) = argument.cut('=') else fail BadCondition.no_operator(argument)
+  (name, operator) = if start.strip_suffix("!") is some(name) {
+    (name, Operator.differs)
+  } else if start.strip_suffix("^") is some(name) {
+    (name, Operator.begins_with)
+  } else {
+    (start, Operator.equals)
+  }
+
+  field = Field.from_name(name) else fail BadCondition.unknown_field(name)
+  Condition { field, operator, value: value(field, given) }
 }

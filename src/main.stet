@@ -4,15 +4,17 @@
 import cli
 import io
 import json
-import ./arguments { NotUtf8 }
+import ./arguments { BadCondition, NotUtf8 }
 import ./build_rules { BatchSize }
 import ./building
 import ./checking { Mismatch }
+import ./conditions { Condition }
 import ./edit_stream { InvalidLine }
 import ./editing
 import ./orders { Deletion, Edit, Field, Order, OrderId, Refusal, Update }
 import ./queries
 import ./records { Index }
+import ./searching
 import ./storage/store { View, Writer }
 
 // No command can make an index ready unless it has just been found to match the table.
@@ -46,6 +48,7 @@ type Command =
   | get(id: OrderId)  // print an order
   | list  // print every order
   | find(field: Field, value: Text, Find)  // print the orders that have a value in a field
+  | search(condition: List<Text>)  // print the orders that meet every FIELD=, != or ^=VALUE
   | build(field: Field?, Build, Turns)  // build a field's index, or resume every unfinished build
   | status  // print how far each index has got
   | verify  // read the table, and compare each ready index with it
@@ -80,6 +83,7 @@ fn run(folder: Path, command: Command) {
     :get(id) => print_order(records.order(store.open(folder), id) else fail Refusal.missing(id))
     :list => for order in records.all_orders(store.open(folder)) { print_order(order) }
     :find(field, value, options) => find(folder, field, arguments.value(field, value), options)
+    :search(given) => search(folder, given.map(argument => arguments.condition(argument)))
     :build(field, options, turns) => build(folder, field, options, turns)
     :status => print_status(store.open(folder))
     :verify => verify(store.open(folder))
@@ -139,6 +143,10 @@ fn acknowledge(edits: [Edit]) {
 fn find(folder: Path, field: Field, value: Str, options: Find) {
   source = queries.find(store.open(folder), field, value, print_order)
   if options.explain { io.print_error("depot: read the {source.name}") }
+}
+
+fn search(folder: Path, wanted: [Condition]) {
+  searching.search(store.open(folder), wanted, print_order)
 }
 
 fn build(folder: Path, named: Field?, options: Build, turns: Turns) {
@@ -202,7 +210,7 @@ fn main() -> u8 {
   io.with_stdout(_ => run(options.folder.path(), options.command)) catch e {
     exit_code: u8 = match e {
       Refusal(_) | RefusedLine(_) => 1
-      InvalidLine(_) | NotUtf8(_) => 2
+      InvalidLine(_) | NotUtf8(_) | BadCondition(_) => 2
       else => 3
     }
 

@@ -80,6 +80,8 @@ test "text on the command line is saved and found exactly as it's typed, or else
     _ = depot("add 1")
     commands = ["update 1 --{field.name}", "add 2 --{field.name}", "find {field.name}"]
     ended = commands.map(command => run_command("d {command} '{argument}'"))
+    searched = run_command("d search '{field.name}={argument}'")
+    expect searched == ended[2]
     saved = orders_in("d").map(order => Text(order.value(field)))
     if typed.utf8() is some(text) {
       expect saved == [text, text] and ended[2] == CommandResult { stdout: depot("list") }
@@ -590,7 +592,15 @@ test "the builds that the first version began can still be resumed" with scenari
 }
 
 test "a query that meets a changed byte reports the file, and prints nothing" with scenarios {
-  command = each("list", "get 1", "find defect old-defect", "find mechanic old-mechanic", "verify")
+  command = each(
+    "list",
+    "get 1",
+    "find defect old-defect",
+    "find mechanic old-mechanic",
+    "search defect^=old",
+    "search note!=",
+    "verify",
+  )
   with_store(() => {
     for (name, contents) in built_store { write_file("d/{name}", contents) }
     for (name, contents) in built_store {
@@ -648,7 +658,9 @@ table Writing | arguments: Str           | input: Str = ""          | output: St
   build       | "build defect"           | _                        | "defect: ready\n"
 }
 
-const queries_of_order_1: List<Text> = ["get 1", "list", "find defect A", "status", "verify"]
+const queries_of_order_1: List<Text> = [
+  "get 1", "list", "find defect A", "search defect=A", "status", "verify",
+]
 
 // Returns how a command ended, and the whole seconds that it took.
 fn timed(arguments: Str, input: Str = "") -> (CommandResult, Int) {
@@ -949,5 +961,38 @@ test "a damaged store can be put aside, and a new one made in its place" with sc
     remove_file("head")
     main_host().run_function(() => io.rename("d", "damaged"))
     expect depot("init") == "" and depot("list") == ""
+  })
+}
+
+fn ids_in(printed: Str) -> List<Int> { printed.lines().map(line => json.decode<Order>(line).id) }
+
+test "a search prints the orders that meet every condition, as list does" with scenarios {
+  with_store(() => {
+    _ = depot("add 4 --tram 204 --defect BRK-02 --status done")
+    _ = depot("add 3 --tram 204 --defect brk-02 --status open --note 'a=b, c!=d'")
+    _ = depot("add 2 --tram 20 --defect BRK-07 --status 'open '")
+    _ = depot("add 1 --tram 204 --defect BRK --status open --note =")
+    expect depot("search") == depot("list") and depot("search tram=20") == depot("get 2")
+
+    expect ids_in(depot("search tram=204 status=open")) == [1, 3]
+    expect ids_in(depot("search defect^=BRK status!=done")) == [1, 2]
+    expect ids_in(depot("search defect^=BRK defect!=BRK defect!=BRK-07")) == [4]
+    expect ids_in(depot("search note=")) == [2, 4] and ids_in(depot("search note!=")) == [1, 3]
+    expect ids_in(depot("search note^=")) == [1, 2, 3, 4]
+    expect ids_in(depot("search note==")) == [1] and ids_in(depot("search 'note=a=b, c!=d'")) == [3]
+    expect depot("search tram=204 tram=20") == "" and depot("search tram=311") == ""
+  })
+}
+
+test "a search refuses a condition that it can't read" with scenarios {
+  with_store(() => {
+    _ = depot("add 1")
+    expect run_command("d search tram= tram") == failure(2, "the condition tram has no =, != or ^=")
+    expect run_command("d search colour=red")
+      == failure(2, "there's no field colour: use tram, defect, status, mechanic or note")
+    for bad in ["", "=", "!=1", "tram!", "tram^1", "tram!^=1", "tram>=1", "tram =1", "Tram=1"] {
+      ended = run_command("d search '{bad}'")
+      expect (ended.exit_code, ended.stdout) == (2, "")
+    }
   })
 }

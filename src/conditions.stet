@@ -1,0 +1,19 @@
+// What a search can ask of an order.
+import ./orders { Field, Order }
+
+pub type Operator = equals | differs | begins_with
+
+pub data Condition { field: Field, operator: Operator, value: Text }
+
+// Whether an order that has `text` in the condition's field meets it.
+pub fn Condition.accepts(self, text: Str) -> Bool {
+  match @operator {
+    :equals => text == @value
+    :differs => text != @value
+    :begins_with => text.starts_with(@value)
+  }
+}
+
+pub fn are_met(conditions: [Condition], order: Order) -> Bool {
+  conditions.all(condition => condition.accepts(order.value(condition.field)))
+}
