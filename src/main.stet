@@ -9,6 +9,7 @@ import ./build_rules { BatchSize }
 import ./building
 import ./checking { Mismatch }
 import ./conditions { Condition }
+import ./counting { Tally }
 import ./edit_stream { InvalidLine }
 import ./editing
 import ./orders { Deletion, Edit, Field, Order, OrderId, Refusal, Update }
@@ -48,7 +49,7 @@ type Command =
   | get(id: OrderId)  // print an order
   | list  // print every order
   | find(field: Field, value: Text, Find)  // print the orders that have a value in a field
-  | search(condition: List<Text>)  // print the orders that meet every FIELD=, != or ^=VALUE
+  | search(condition: List<Text>, Search)  // print the orders that meet each FIELD=, != or ^=VALUE
   | build(field: Field?, Build, Turns)  // build a field's index, or resume every unfinished build
   | status  // print how far each index has got
   | verify  // read the table, and compare each ready index with it
@@ -56,6 +57,13 @@ type Command =
 data Find {
   explain: Bool,  // say on standard error whether an index was used
 }
+
+data Search {
+  count: Bool,       // print only the number of matches
+  count_by: Field?,  // print the number of matches for each value in this field
+} where not count or count_by is none, "--count and --count-by can't be used together"
+
+Search is cli.Cli { count_by as "--count-by FIELD" }
 
 data Build {
   batch_size: BatchSize = 1000,  // orders to scan or merge in each step
@@ -83,7 +91,7 @@ fn run(folder: Path, command: Command) {
     :get(id) => print_order(records.order(store.open(folder), id) else fail Refusal.missing(id))
     :list => for order in records.all_orders(store.open(folder)) { print_order(order) }
     :find(field, value, options) => find(folder, field, arguments.value(field, value), options)
-    :search(given) => search(folder, given.map(argument => arguments.condition(argument)))
+    :search(given, options) => search(folder, given.map(arguments.condition), options)
     :build(field, options, turns) => build(folder, field, options, turns)
     :status => print_status(store.open(folder))
     :verify => verify(store.open(folder))
@@ -145,8 +153,29 @@ fn find(folder: Path, field: Field, value: Str, options: Find) {
   if options.explain { io.print_error("depot: read the {source.name}") }
 }
 
-fn search(folder: Path, wanted: [Condition]) {
-  searching.search(store.open(folder), wanted, print_order)
+fn search(folder: Path, wanted: [Condition], options: Search) {
+  view = store.open(folder)
+  if options.count_by is some(field) {
+    print_counts_by(view, wanted, field)
+  } else if options.count {
+    print_count(view, wanted)
+  } else {
+    searching.search(view, wanted, print_order)
+  }
+}
+
+fn print_count(view: View, wanted: [Condition]) {
+  var count = 0
+  searching.search(view, wanted, _ => count += 1)
+  Console.print("{count}")
+}
+
+fn print_counts_by(view: View, wanted: [Condition], field: Field) {
+  var tally = Tally.new()
+  searching.search(view, wanted, order => tally.add(order.value(field)))
+  for entry in tally.ranked() {
+    Console.print("\{\"{field.name}\":{json.encode(entry.value)},\"count\":{entry.count}\}")
+  }
 }
 
 fn build(folder: Path, named: Field?, options: Build, turns: Turns) {

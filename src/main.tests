@@ -996,3 +996,25 @@ test "a search refuses a condition that it can't read" with scenarios {
     }
   })
 }
+
+test "a search counts its matches, in all or by a field's values" with scenarios {
+  with_store(() => {
+    add_orders(["B", "A", `'"C"'`, "B", "''", "D"])
+    expect depot("search defect!=D --count") == "5\n" and depot("search defect=E --count") == "0\n"
+    expect depot("search defect=E --count-by defect") == ""
+    expect depot("search --count-by defect defect!=D").lines() == [
+      `{"defect":"B","count":2}`,
+      `{"defect":"","count":1}`,
+      `{"defect":"\"C\"","count":1}`,
+      `{"defect":"A","count":1}`,
+    ]
+
+    _ = depot("apply", add_lines(List.filled_by(1000, at => at + 7)))
+    expect depot("search --count") == "1006\n"
+    expect depot("search --count-by note") == `{"note":"","count":1006}` + "\n"
+    for options in ["--count --count-by tram", "--count-by id", "--count-by tram,status"] {
+      ended = run_command("d search {options}")
+      expect (ended.exit_code, ended.stdout) == (2, "")
+    }
+  })
+}
