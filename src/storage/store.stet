@@ -46,12 +46,28 @@ pub Busy is Shown {
 }
 
 // The oldest segment comes first.
-data Head { segments: List<segments.Reference> = [], recent: List<Entry> = [] }
+data Head {
+  segments: List<segments.Reference> = [],
+  recent: List<Entry> = [],
+  bars_old_versions: Bool = false,
+}
 
-Head is Bytes { is_saved = true }
+// Old versions can't read a field that they don't know, even if it's false. So that one is saved by
+// putting `bar` before the rest. No encoded value begins with that byte, so they refuse the head.
+Head is Bytes {
+  is_saved = true
+  skip bars_old_versions
+}
+
+const bar: [u8] = [0xff]
 
 // The store as it was at one moment. Other processes' later changes don't show in it.
-pub type View { folder: io.Folder, segments: List<Segment>, recent: SortedMap<Key, List<u8>?> }
+pub type View {
+  folder: io.Folder,
+  segments: List<Segment>,
+  recent: SortedMap<Key, List<u8>?>,
+  pub readonly bars_old_versions: Bool = false,
+}
   claim @recent.is_valid()
 
 pub spec fn View.contents(self, older: Older) -> Contents { Contents { recent: @recent, older } }
@@ -104,6 +120,7 @@ fn View.refresh(edit self) {
     break
   }
 
+  @bars_old_versions = head.bars_old_versions
   @recent.clear()
   for entry in take head.recent { _ = @recent.put(entry.key, entry.value) }
 }
@@ -130,10 +147,15 @@ fn read_head(folder: io.Folder) -> Head {
     folder.read("head") catch io.Error { reason: :missing, .. } { fail damaged }
   }
 
-  bytes.try_decode<Head>(unseal(sealed) else fail damaged) else fail damaged
+  saved = unseal(sealed) else fail damaged
+  head = bytes.try_decode<Head>(saved.strip_prefix(bar) else saved) else fail damaged
+  Head { ..head, bars_old_versions: saved.starts_with(bar) }
 }
 
-fn save_head(folder: io.Folder, head: Head) { folder.save("head", seal(bytes.encode(head))) }
+fn save_head(folder: io.Folder, head: Head) {
+  encoded = bytes.encode(head)
+  folder.save("head", seal(if head.bars_old_versions { concat([bar, encoded]) } else { encoded }))
+}
 
 // Makes an empty file with the head's permissions, unless the name is taken. Mechanics may have
 // accounts of their own, so who can use a file mustn't depend on which of them made it. Saving over
@@ -243,6 +265,15 @@ pub fn Transaction.remove(edit self, take key: Key) {
   _ = @view.recent.put(key, none)
 }
 
+// From this change on, the versions that came before this function can't use the store. That goes
+// for a running one too, since each of its changes begins by reading the head.
+pub fn Transaction.bar_old_versions(edit self) {
+  claim @view.bars_old_versions
+  claim every older: Older { identical(@contents(older), old @contents(older)) }
+
+  @view.bars_old_versions = true
+}
+
 // One process's handle for changing the store.
 pub type Writer { path: Path, transaction: Transaction, wait: Duration, head_bytes: Size }
 
@@ -291,11 +322,12 @@ fn View.commit(self, path: Path, head_bytes: Size) {
   claim before remove_unused_files(_, _, head) { last save_head(_, head) returned _ }
 
   recent = @recent.iter().map((key, value) => Entry { key, value })
+  bars_old_versions = @bars_old_versions
   if saved_size(recent) <= head_bytes {
-    return save_head(@folder, Head { segments: references(@segments), recent })
+    return save_head(@folder, Head { segments: references(@segments), recent, bars_old_versions })
   }
 
-  head = Head { segments: @spill(recent) }
+  head = Head { segments: @spill(recent), bars_old_versions }
   save_head(@folder, head)
 
   // The change is durable by now, so it hasn't failed. The next spill tries these again.

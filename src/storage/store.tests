@@ -336,3 +336,34 @@ test "every file has the store's own mode and group, whoever makes it" {
     }
   }
 }
+
+// The head as old versions declare it.
+data OldHead { segments: List<segments.Reference> = [], recent: List<Entry> = [] }
+
+OldHead is Bytes
+
+// Whether an old version would get past its read of the head.
+pub fn admits_old_versions(folder: Path) -> Bool {
+  sealed = io.read("{folder}/head")
+  bytes.try_decode<OldHead>(unseal(sealed) else panic("this version saved it")) is not none
+}
+
+test "old versions can use a store until a change bars them, and never after" {
+  create("d")
+  head_bytes = each(0, 1000)
+  var writer = open_writer("d", head_bytes: head_bytes)
+  var running = open_writer("d", head_bytes: head_bytes)
+  expect writer.change((edit transaction) => {
+    transaction.bar_old_versions()
+    if transaction.view.bars_old_versions { fail Abandoned {} }
+  }) fails Abandoned {}
+
+  writer.change((edit transaction) => transaction.put(key(1), [1]))
+  expect admits_old_versions("d")
+
+  writer.change((edit transaction) => transaction.bar_old_versions())
+  expect not admits_old_versions("d")
+  running.change((edit transaction) => transaction.put(key(2), [2]))
+  create("d")
+  expect not admits_old_versions("d") and read_range(open("d"), 0, 9) == [(1, [1]), (2, [2])]
+}
