@@ -1,7 +1,8 @@
 // The decisions of an index build, with no files in them. build_proofs.stet proves that they keep
 // an index right however edits and batches are interleaved.
 //
-// A value here is an order's text in the indexed field, or none if there's no such order.
+// A value here is the text that entry_texts.stet gives for an order, or none if there's no such
+// order.
 import bytes { Bytes }
 import ./orders { OrderId }
 

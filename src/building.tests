@@ -6,6 +6,8 @@ import ./storage/store
 
 with Fs, Disk, FileInfo, FileControl = FakeDisk.new()
 
+const on_defect = Fields(:defect)
+
 // A small head makes a few orders enough to reach the segments.
 fn restart() -> Writer { store.open_writer("d", head_bytes: 150) }
 
@@ -29,30 +31,28 @@ fn with_orders(ids: [OrderId]) -> Writer {
   writer
 }
 
-fn entries(field: Field = :defect) -> List<(Text, OrderId)> {
-  records.all_entries(store.open("d"), field).list()
-}
+fn entries() -> List<(Text, OrderId)> { records.all_entries(store.open("d"), on_defect).list() }
 
-fn side_log(field: Field = :defect) -> List<(OrderId, Move)> {
-  records.side_log_after(store.open("d"), field, 0, 1000)
+fn side_log() -> List<(OrderId, Move)> {
+  records.side_log_after(store.open("d"), on_defect, 0, 1000)
 }
 
 test "edits during the scan are logged, and then merged with what was scanned" {
   var writer = with_orders([1, 2, 4, 5, 6])
-  expect step(edit writer, :defect, 3) == :scanning(Scan { after: 4 })
+  expect step(edit writer, on_defect, 3) == :scanning(Scan { after: 4 })
   make(edit writer, [update(1, "B"), delete(2), add(3, "C"), update(5, "D"), delete(6)])
   expect entries() == [("A", 1), ("A", 2), ("A", 4)]
   expect side_log().map(((id, _)) => id) == [1, 2, 3]
 
   writer = restart()
-  expect step(edit writer, :defect, 3) == :merging(0)
-  expect step(edit writer, :defect, 1) == :merging(1)
+  expect step(edit writer, on_defect, 3) == :merging(0)
+  expect step(edit writer, on_defect, 1) == :merging(1)
 
   // One of these has been merged and the other hasn't.
   make(edit writer, [update(1, "E"), update(3, "F")])
-  expect step(edit writer, :defect, 3) == :checking
+  expect step(edit writer, on_defect, 3) == :checking
   expect entries() == [("A", 4), ("D", 5), ("E", 1), ("F", 3)] and side_log().is_empty()
-  expect step(edit writer, :defect, 3) == :ready
+  expect step(edit writer, on_defect, 3) == :ready
 }
 
 test "a build finishes though more than a batch is edited between any two steps" {
@@ -61,7 +61,7 @@ test "a build finishes though more than a batch is edited between any two steps"
 
   // Seven orders take four batches of two. Eleven edits fall behind the scan, and take six more.
   for steps in 1..=10 {
-    progress = step(edit writer, :defect, 2, previous)
+    progress = step(edit writer, on_defect, 2, previous)
     previous = progress
     expect (progress is :scanning(_)) == (steps < 4) and (progress is :checking) == (steps == 10)
     for _ in 0..5 {
@@ -73,7 +73,7 @@ test "a build finishes though more than a batch is edited between any two steps"
 
 test "a running scan keeps up with adds, though short runs take steps in between" {
   var writer = with_orders([1, 2, 3, 4, 5, 6, 7, 8, 9]), next_id = 10
-  var progress = step(edit writer, :defect, 2)
+  var progress = step(edit writer, on_defect, 2)
 
   // Seven orders are left, and each round gains three on them.
   for round in 1..=3 {
@@ -83,16 +83,16 @@ test "a running scan keeps up with adds, though short runs take steps in between
     }
 
     var short_run = restart()
-    _ = step(edit short_run, :defect, 1)
-    progress = step(edit writer, :defect, 2, progress)
+    _ = step(edit short_run, on_defect, 1)
+    progress = step(edit writer, on_defect, 2, progress)
     expect (progress is :scanning(_)) == (round < 3)
   }
 }
 
 test "the scan reaches the largest id" {
   var writer = with_orders([Int.max_value()])
-  expect step(edit writer, :defect, 1) == :scanning(Scan { after: Int.max_value() })
-  expect step(edit writer, :defect, 1) == :merging(0)
+  expect step(edit writer, on_defect, 1) == :scanning(Scan { after: Int.max_value() })
+  expect step(edit writer, on_defect, 1) == :merging(0)
   expect entries() == [("A", Int.max_value())]
 }
 
@@ -105,33 +105,33 @@ test "an index that doesn't match the table is never declared ready" {
   )
 
   var writer = with_orders([1, 2])
-  while step(edit writer, :defect, 5) is not :checking {}
+  while step(edit writer, on_defect, 5) is not :checking {}
   writer.change(
     (edit transaction) => records.write_effect(
       edit transaction,
-      :defect,
+      on_defect,
       id,
       tampering,
       was_logged: false,
     )
   )
 
-  expect step(edit writer, :defect, 5) fails Mismatch { field: :defect }
-  expect records.progress(store.open("d"), :defect) == Progress.checking
+  expect step(edit writer, on_defect, 5) fails Mismatch { fields: on_defect }
+  expect records.progress(store.open("d"), on_defect) == Progress.checking
 }
 
 // A restore from a backup can leave a build anywhere by the time that its check has passed.
 test "only an index that has been merged is marked ready, and any other is reported" {
   steps = each(0..=5)
   var writer = with_orders([1, 2])
-  for _ in 0..steps { _ = step(edit writer, :defect, 2) }
-  before = records.progress(store.open("d"), :defect)
+  for _ in 0..steps { _ = step(edit writer, on_defect, 2) }
+  before = records.progress(store.open("d"), on_defect)
 
   writer.change((edit transaction) => {
-    if steps >= 3 { return mark_ready(edit transaction, :defect) }
-    expect mark_ready(edit transaction, :defect) fails SetBack { field: :defect }
+    if steps >= 3 { return mark_ready(edit transaction, on_defect) }
+    expect mark_ready(edit transaction, on_defect) fails SetBack { fields: on_defect }
   })
 
-  after = records.progress(store.open("d"), :defect)
+  after = records.progress(store.open("d"), on_defect)
   expect after == if steps >= 3 { some(:ready) } else { before }
 }

@@ -1,20 +1,25 @@
 // Compares an index with the table. It shares none of the build's rules, so it catches their slips.
+import system
 import ./invariant { is_exact, value_in }
-import ./orders { Field, OrderId }
+import ./entry_texts { text_of }
+import ./fields { Fields }
+import ./orders { OrderId }
 import ./records { is_listed_in }
 import ./storage/model { Older, reads_agree }
 import ./storage/store { View }
 
-pub data Mismatch { field: Field }
+pub data Mismatch { fields: Fields }
 
 pub Mismatch is Shown {
-  fn text(self) -> LogLine { "the index on {@field.name} doesn't match the table" }
+  fn text(self) -> LogLine {
+    "the index on {system.unquoted_line(@fields.text())} doesn't match the table"
+  }
 }
 
 // Whether the index lists every order under its value, and lists nothing else.
-pub fn matches_table(view: View, field: Field) -> Bool {
+pub fn matches_table(view: View, fields: Fields) -> Bool {
   claim every older: Older {
-    if succeeds and reads_agree(older) { result == is_exact(view.contents(older), field) }
+    if succeeds and reads_agree(older) { result == is_exact(view.contents(older), fields) }
   }
 
   var unlisted = Map<OrderId, Text>()
@@ -25,25 +30,25 @@ pub fn matches_table(view: View, field: Field) -> Bool {
         and if reads_agree(older) {
           every id: OrderId {
             unlisted.get(id)
-              == if _rest.is_ahead(id) { none } else { value_in(contents, field, id) }
+              == if _rest.is_ahead(id) { none } else { value_in(contents, fields, id) }
           }
         }
     }
 
-    unlisted[order.id] = order.value(field)
+    unlisted[order.id] = text_of(order, fields)
   }
 
-  for (value, id) in records.all_entries(view, field) {
-    invariant _rest.field == field
+  for (value, id) in records.all_entries(view, fields) {
+    invariant _rest.fields == fields
     invariant every older: Older {
       contents = view.contents(older)
       identical(_rest.contents(older), contents)
         and if reads_agree(older) {
           (every other: OrderId {
-            match value_in(contents, field, other) {
+            match value_in(contents, fields, other) {
               some(text) => unlisted.get(other)
                 == if _rest.is_ahead(text, other)
-                    or not is_listed_in(contents, field, text, other) {
+                    or not is_listed_in(contents, fields, text, other) {
                       some(text)
                     } else {
                       none
@@ -53,8 +58,8 @@ pub fn matches_table(view: View, field: Field) -> Bool {
           })
             and every other: OrderId {
               every text: Text {
-                if is_listed_in(contents, field, text, other) and not _rest.is_ahead(text, other) {
-                  value_in(contents, field, other) == text
+                if is_listed_in(contents, fields, text, other) and not _rest.is_ahead(text, other) {
+                  value_in(contents, fields, other) == text
                 }
               }
             }
@@ -68,12 +73,13 @@ pub fn matches_table(view: View, field: Field) -> Bool {
     contents = view.contents(older)
     if reads_agree(older) {
       (every id, text in unlisted {
-        value_in(contents, field, id) == text and not is_listed_in(contents, field, text, id)
+        value_in(contents, fields, id) == text and not is_listed_in(contents, fields, text, id)
       })
         and every id: OrderId {
           every text: Text {
             unlisted.get(id) == text
-              or is_listed_in(contents, field, text, id) == (value_in(contents, field, id) == text)
+              or is_listed_in(contents, fields, text, id)
+                == (value_in(contents, fields, id) == text)
           }
         }
     }

@@ -2,7 +2,9 @@
 import io
 import ./build_rules
 import ./invariant { is_in_step, same_stages, would_be_in_step }
-import ./orders { Edit, Field, Order, OrderId, Refusal, after_edits }
+import ./entry_texts { text_for }
+import ./fields { Fields }
+import ./orders { Edit, Order, OrderId, Refusal, after_edits }
 import ./records { Index, are_indexes_of, only_changes_index, order_in, progress_in, same_orders }
 import ./storage/model { Older, reads_agree }
 import ./storage/store { Busy, Transaction, Writer }
@@ -125,8 +127,8 @@ fn pass_on_to_all(
       same_orders(was, now)
         and same_stages(was, now)
         and are_indexes_of(indexes, now)
-        and every field: Field {
-          if would_be_in_step(was, field, id, before) { would_be_in_step(now, field, id, after) }
+        and every fields: Fields {
+          if would_be_in_step(was, fields, id, before) { would_be_in_step(now, fields, id, after) }
         }
     }
   }
@@ -140,10 +142,10 @@ fn pass_on_to_all(
         same_orders(was, now)
           and same_stages(was, now)
           and are_indexes_of(indexes, now)
-          and every field: Field {
-            if would_be_in_step(was, field, id, before) {
-              is_waiting = any i in at..listed.size { listed[i].field == field }
-              would_be_in_step(now, field, id, if is_waiting { before } else { after })
+          and every fields: Fields {
+            if would_be_in_step(was, fields, id, before) {
+              is_waiting = any i in at..listed.size { listed[i].fields == fields }
+              would_be_in_step(now, fields, id, if is_waiting { before } else { after })
             }
           }
       }
@@ -160,47 +162,52 @@ fn pass_on(
   before: Order?,
   after: Order?,
 ) {
-  claim index.field == old index.field
+  claim index.fields == old index.fields
   claim every older: Older {
     (was, now) = (old transaction.contents(older), transaction.contents(older))
-    if succeeds { only_changes_index(was, now, index.field) }
+    if succeeds { only_changes_index(was, now, index.fields) }
   }
 
   claim every older: Older {
     (was, now) = (old transaction.contents(older), transaction.contents(older))
-    if succeeds and reads_agree(older) and progress_in(was, index.field) == old index.progress {
-      progress_in(now, index.field) == index.progress
+    if succeeds and reads_agree(older) and progress_in(was, index.fields) == old index.progress {
+      progress_in(now, index.fields) == index.progress
         and same_stages(was, now)
-        and if would_be_in_step(was, index.field, id, before) {
-          would_be_in_step(now, index.field, id, after)
+        and if would_be_in_step(was, index.fields, id, before) {
+          would_be_in_step(now, index.fields, id, after)
         }
     }
   }
 
   spec start = transaction.view
-  field = index.field
-  logged = if index.progress is :ready { none } else { records.logged(transaction.view, field, id) }
+  fields = index.fields
+  logged = if index.progress is :ready {
+    none
+  } else {
+    records.logged(transaction.view, fields, id)
+  }
+
   effect = build_rules.effect_of_edit(
     index.progress,
     id,
-    before?.value(field),
-    after?.value(field),
+    text_for(before, fields),
+    text_for(after, fields),
     logged,
   )
-  records.write_effect(edit transaction, field, id, effect, was_logged: logged is not none)
+  records.write_effect(edit transaction, fields, id, effect, was_logged: logged is not none)
 
   // This step keeps the proof quick.
   prove every older: Older {
     (was, now) = (start.contents(older), transaction.contents(older))
     if reads_agree(older)
-        and progress_in(was, field) == index.progress
-        and would_be_in_step(was, field, id, before) {
-      would_be_in_step(now, field, id, after)
+        and progress_in(was, fields) == index.progress
+        and would_be_in_step(was, fields, id, before) {
+      would_be_in_step(now, fields, id, after)
     }
   }
 
   if before is none and index.progress is :scanning(_) {
     index.progress = index.progress.after_add(id)
-    records.set_progress(edit transaction, field, index.progress)
+    records.set_progress(edit transaction, fields, index.progress)
   }
 }

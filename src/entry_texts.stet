@@ -11,6 +11,8 @@ pub fn text_of(order: Order, fields: Fields) -> Text {
   if fields.rest() is some(rest) { join(value, text_of(order, rest)) } else { value }
 }
 
+pub fn text_for(order: Order?, fields: Fields) -> Text? { text_of(try order, fields) }
+
 fn join(value: Str, rest: Str) -> Text { "{escape(value)}\u{0}\u{0}{rest}" }
 
 fn escape(value: Str) -> Text { value.replace("\u{0}", "\u{0}\u{1}") }

@@ -12,6 +12,7 @@ import ./conditions { Condition }
 import ./counting { Tally }
 import ./edit_stream { InvalidLine }
 import ./editing
+import ./fields { Fields }
 import ./orders { Deletion, Edit, Field, Order, OrderId, Refusal, Update }
 import ./queries
 import ./records { Index }
@@ -19,8 +20,8 @@ import ./searching
 import ./storage/store { View, Writer }
 
 // No command can make an index ready unless it has just been found to match the table.
-claim before records.set_progress(_, field, progress) {
-  progress is not :ready or last checking.matches_table(_, field) returned true
+claim before records.set_progress(_, fields, progress) {
+  progress is not :ready or last checking.matches_table(_, fields) returned true
 }
 
 // Only these three write records, and each claims to keep invariant.stet's `is_in_step`.
@@ -50,7 +51,7 @@ type Command =
   | list  // print every order
   | find(field: Field, value: Text, Find)  // print the orders that have a value in a field
   | search(condition: List<Text>, Search)  // print the orders that meet each FIELD=, != or ^=VALUE
-  | build(field: Field?, Build, Turns)  // build a field's index, or resume every unfinished build
+  | build(fields: Fields?, Build, Turns)  // build an index, or resume every unfinished build
   | status  // print how far each index has got
   | verify  // read the table, and compare each ready index with it
 
@@ -92,7 +93,7 @@ fn run(folder: Path, command: Command) {
     :list => for order in records.all_orders(store.open(folder)) { print_order(order) }
     :find(field, value, options) => find(folder, field, arguments.value(field, value), options)
     :search(given, options) => search(folder, given.map(arguments.condition), options)
-    :build(field, options, turns) => build(folder, field, options, turns)
+    :build(fields, options, turns) => build(folder, fields, options, turns)
     :status => print_status(store.open(folder))
     :verify => verify(store.open(folder))
   }
@@ -178,25 +179,25 @@ fn print_counts_by(view: View, wanted: [Condition], field: Field) {
   }
 }
 
-fn build(folder: Path, named: Field?, options: Build, turns: Turns) {
+fn build(folder: Path, named: Fields?, options: Build, turns: Turns) {
   var writer = store.open_writer(folder, turns.limit())
-  fields: List<Field> = if named is some(field) {
-    [field]
+  builds: List<Fields> = if named is some(fields) {
+    [fields]
   } else {
     building.unfinished(writer.latest())
   }
 
-  for field in fields {
-    var progress = building.step(edit writer, field, options.batch_size), steps = 1
+  for fields in builds {
+    var progress = building.step(edit writer, fields, options.batch_size), steps = 1
     while progress is not :ready and steps != options.steps {
-      progress = building.step(edit writer, field, options.batch_size, progress)
+      progress = building.step(edit writer, fields, options.batch_size, progress)
       steps += 1
     }
   }
 
   view = writer.latest()
   for index in records.indexes(view) {
-    if fields.has(index.field) { print_index(view, index) }
+    if builds.has(index.fields) { print_index(view, index) }
   }
 }
 
@@ -205,7 +206,7 @@ fn print_status(view: View) {
 }
 
 fn print_index(view: View, index: Index) {
-  side_log = "{records.side_log_size(view, index.field)} in the side log"
+  side_log = "{records.side_log_size(view, index.fields)} in the side log"
   stage = match index.progress {
     :scanning(scan) => "scanned up to order {scan.after}, {side_log}"
     :merging(_) => "merging, {side_log}"
@@ -213,22 +214,22 @@ fn print_index(view: View, index: Index) {
     :ready => "ready"
   }
 
-  Console.print("{index.field.name}: {stage}")
+  Console.print("{index.fields}: {stage}")
 }
 
 fn verify(view: View) {
   // It succeeds only if each ready index has been found to match.
   claim if succeeds {
     last records.indexes(_) returned indexes and every index in indexes {
-      index.progress is not :ready or checking.matches_table(_, index.field) returned true
+      index.progress is not :ready or checking.matches_table(_, index.fields) returned true
     }
   }
 
   Console.print("table: {records.all_orders(view).count().with_noun("order", "orders")}")
   for index in records.indexes(view) {
     if index.progress is not :ready { continue }
-    if not checking.matches_table(view, index.field) { fail Mismatch { field: index.field } }
-    Console.print("{index.field.name}: matches the table")
+    if not checking.matches_table(view, index.fields) { fail Mismatch { fields: index.fields } }
+    Console.print("{index.fields}: matches the table")
   }
 }
 

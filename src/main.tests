@@ -7,6 +7,7 @@ import server/scenarios {
   run_command, start_command, write_file,
 }
 import ./build_rules { Effect }
+import ./entry_texts
 
 // Runs a test's commands on a machine that has an empty store in d.
 fn with_store(scene: fn()) {
@@ -252,7 +253,16 @@ test "build resumes the unfinished builds at any stage, or just the one that it 
 
 test "a build refuses a field or a size that makes no sense" with scenarios {
   with_store(() => {
-    for arguments in ["colour", "defect --batch-size 0", "defect --steps 0"] {
+    for arguments in [
+      "colour",
+      "''",
+      "tram,tram",
+      "tram,",
+      "tram,colour",
+      "tram,defect,status,note",
+      "defect --batch-size 0",
+      "defect --steps 0",
+    ] {
       expect run_command("d build {arguments}").exit_code == 2
     }
 
@@ -261,11 +271,11 @@ test "a build refuses a field or a size that makes no sense" with scenarios {
 }
 
 // Changes an order's index entries and not the table, as only a bug could.
-fn tamper(field: Field, id: OrderId, effect: Effect) {
+fn tamper(fields: Fields, id: OrderId, effect: Effect) {
   main_host().run_function(() => {
     var writer = store.open_writer("d")
     writer.change((edit transaction) => {
-      records.write_effect(edit transaction, field, id, effect, was_logged: false)
+      records.write_effect(edit transaction, fields, id, effect, was_logged: false)
     })
   })
 }
@@ -281,7 +291,7 @@ test "verify reports an index that doesn't match the table" with scenarios {
   with_store(() => {
     add_orders(["A", "A"])
     for field in ["tram", "defect"] { _ = depot("build {field}") }
-    tamper(:defect, id, tampering)
+    tamper(Fields(:defect), id, tampering)
     expect run_command("d verify") == CommandResult {
       ..failure(3, "the index on defect doesn't match the table"),
       stdout: "table: 2 orders\ntram: matches the table\n",
@@ -293,7 +303,7 @@ test "find reports an index entry that the table doesn't bear out" with scenario
   with_store(() => {
     add_orders(["A", "B"])
     _ = depot("build defect")
-    tamper(:defect, 2, Effect { list: "A" })
+    tamper(Fields(:defect), 2, Effect { list: "A" })
     expect run_command("d find defect A") == CommandResult {
       ..failure(3, "the index on defect doesn't match the table"),
       stdout: depot("get 1"),
@@ -305,7 +315,7 @@ test "a build that finds a mismatch reports it, and queries keep reading the tab
   with_store(() => {
     add_orders(["A", "A"])
     expect depot("build defect --steps 2") == "defect: checking\n"
-    tamper(:defect, 2, Effect { unlist: "A" })
+    tamper(Fields(:defect), 2, Effect { unlist: "A" })
     expect run_command("d build") == failure(3, "the index on defect doesn't match the table")
     expect depot("status") == "defect: checking\n" and found("defect A") == "[1, 2] from the table"
   })
@@ -1016,5 +1026,71 @@ test "a search counts its matches, in all or by a field's values" with scenarios
       ended = run_command("d search {options}")
       expect (ended.exit_code, ended.stdout) == (2, "")
     }
+  })
+}
+
+test "an index on several fields is built as any other, and edits to each field reach it"
+    with scenarios {
+  with_store(() => {
+    for id in 1..=6 { _ = depot("add {id} {every_field("old")}") }
+    expect depot("build note,tram,status --batch-size 5 --steps 1")
+      == "note,tram,status: scanned up to order 5, 0 in the side log\n"
+
+    for position, field in Field.all { _ = depot("update {position + 1} --{field.name} new") }
+    _ = depot("delete 6")
+    expect depot("build --steps 1") == "note,tram,status: merging, 3 in the side log\n"
+    expect depot("build") == "note,tram,status: ready\n"
+    _ = depot("update 2 --status done")
+    expect depot("verify") == "table: 5 orders\nnote,tram,status: matches the table\n"
+    expect found("note new") == "[5] from the table"
+  })
+}
+
+test "indexes are listed by comparing their fields in turn" with scenarios {
+  names = [
+    "tram", "tram,defect,note", "tram,status", "tram,status,defect", "defect", "status,tram",
+    "note",
+  ]
+  with_store(() => {
+    _ = depot("add 1")
+    for name in names.reversed() { _ = depot("build {name} --steps 2") }
+    expect depot("status") == names.map(name => "{name}: checking\n").join("")
+    expect depot("build") == names.map(name => "{name}: ready\n").join("")
+    expect depot("verify")
+      == "table: 1 order\n" + names.map(name => "{name}: matches the table\n").join("")
+  })
+}
+
+test "an index that has an order under another's values is reported, and never ready"
+    with scenarios {
+  is_ready = each(false, true)
+  fields = Fields(:tram, :status)
+  with_store(() => {
+    _ = depot("add 1 --tram 204 --status x")
+    _ = depot("build tram,status --steps {if is_ready { 3 } else { 2 }}")
+    right = entry_texts.text_of(Order { id: 1, tram: "204", status: "x" }, fields)
+    wrong = entry_texts.text_of(Order { id: 1, tram: "20", status: "4x" }, fields)
+    tamper(fields, 1, Effect { unlist: right, list: wrong })
+
+    ended = run_command(if is_ready { "d verify" } else { "d build" })
+    expect CommandResult { ..ended, stdout: "" }
+      == failure(3, "the index on tram,status doesn't match the table")
+    expect depot("status") == "tram,status: {if is_ready { "ready" } else { "checking" }}\n"
+  })
+}
+
+fn admits_old_versions() -> Bool {
+  main_host().run_function(() => store.admits_old_versions("d"))
+}
+
+test "whatever fails, old versions are barred just when an index on several fields has been started"
+    with scenarios {
+  set_time_limit(120s)
+  with_half_built_index(() => {
+    expect admits_old_versions()
+    _ = simulate(() => run_command("d build tram,status --batch-size 1 --steps 1"))
+    power_loss()
+    _ = depot("apply", large_update(1, "C"))
+    expect admits_old_versions() == not depot("status").contains("tram,status")
   })
 }

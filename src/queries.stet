@@ -1,5 +1,6 @@
 // Finds the orders that have a value in a field.
 import ./checking { Mismatch }
+import ./fields { Fields }
 import ./invariant { is_in_step, value_in }
 import ./orders { Field, Order, OrderId }
 import ./records { is_listed_in, order_in }
@@ -31,18 +32,21 @@ pub fn find<E>(view: View, field: Field, value: Str, visit: fn(Order) fails E) -
   claim every older: Older {
     contents = view.contents(older)
     if succeeds and reads_agree(older) and is_in_step(contents) {
-      every id: OrderId { value_in(contents, field, id) != value or was_given(id) }
+      every id: OrderId {
+        value_in(contents, Fields(field), id) != value or was_given(id)
+      }
     }
   }
 
-  if records.progress(view, field) is not some(:ready) {
+  fields = Fields(field)
+  if records.progress(view, fields) is not some(:ready) {
     for order in records.all_orders(view) {
       invariant every older: Older {
         contents = view.contents(older)
         identical(_rest.contents(older), contents)
           and if reads_agree(older) {
             has_given_none_ahead(_rest) and every id: OrderId {
-              _rest.is_ahead(id) or value_in(contents, field, id) != value or was_given(id)
+              _rest.is_ahead(id) or value_in(contents, Fields(field), id) != value or was_given(id)
             }
           }
       }
@@ -54,8 +58,8 @@ pub fn find<E>(view: View, field: Field, value: Str, visit: fn(Order) fails E) -
   }
 
   var table = records.all_orders(view)
-  for (_, id) in records.entries_under(view, field, value) {
-    invariant _rest.field == field
+  for (_, id) in records.entries_under(view, fields, value) {
+    invariant _rest.fields == fields
     invariant every older: Older {
       contents = view.contents(older)
       identical(_rest.contents(older), contents)
@@ -63,15 +67,15 @@ pub fn find<E>(view: View, field: Field, value: Str, visit: fn(Order) fails E) -
         and if reads_agree(older) {
           has_given_none_ahead(table) and every other: OrderId {
             _rest.is_ahead(value, other)
-              or not is_listed_in(contents, field, value, other)
+              or not is_listed_in(contents, Fields(field), value, other)
               or was_given(other)
           }
         }
     }
 
     table.skip_to(id)
-    order = table.next() else fail Mismatch { field }
-    if order.id != id or order.value(field) != value { fail Mismatch { field } }
+    order = table.next() else fail Mismatch { fields }
+    if order.id != id or order.value(field) != value { fail Mismatch { fields } }
     give(order, visit)
   }
 

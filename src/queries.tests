@@ -77,12 +77,12 @@ test "queries match a plain table at every point of two builds" (
 
     expect editing.save(edit editor, edits).saved == edits.size
     field: Field = if round.builds_status { :status } else { :defect }
-    if building.step(edit builder, field, round.size) is :ready { ready.add(field) }
+    if building.step(edit builder, Fields(field), round.size) is :ready { ready.add(field) }
     expect_answers(model, ready)
   }
 
   for field in [Field.defect, :status] {
-    while building.step(edit builder, field, 2) is not :ready {}
+    while building.step(edit builder, Fields(field), 2) is not :ready {}
     ready.add(field)
   }
 
@@ -92,7 +92,13 @@ test "queries match a plain table at every point of two builds" (
 // Lists an order in an index and leaves the table alone, as only a bug could.
 fn plant_entry(edit writer: store.Writer, field: Field, id: OrderId, value: Str) {
   writer.change((edit transaction) => {
-    records.write_effect(edit transaction, field, id, Effect { list: value }, was_logged: false)
+    records.write_effect(
+      edit transaction,
+      Fields(field),
+      id,
+      Effect { list: value },
+      was_logged: false,
+    )
   })
 }
 
@@ -113,12 +119,12 @@ test "a query stops at an index entry that the table doesn't bear out" {
     Order { id: 6, defect: "B" },
   ]
   _ = editing.save(edit writer, orders.map(order => :add(order)))
-  while building.step(edit writer, :defect, 5) is not :ready {}
+  while building.step(edit writer, Fields(:defect), 5) is not :ready {}
   plant_entry(edit writer, :defect, stale.id, "B")
 
   var found = List<Int>()
   expect find(store.open("d"), :defect, "B", order => found.push(order.id)) fails Mismatch {
-    field: :defect,
+    fields: Fields { first: :defect, second: none, third: none },
   }
 
   // Only the orders before that entry have been given out.
@@ -141,7 +147,7 @@ test "a query gives the table's orders up to any wrong index entry, and then rep
     _ = editing.save(edit writer, [:add(Order { id, defect: word.text, status: word.text })])
   }
 
-  while building.step(edit writer, field, 5) is not :ready {}
+  while building.step(edit writer, Fields(field), 5) is not :ready {}
   for entry in planted { plant_entry(edit writer, field, entry.id, entry.word.text) }
 
   view = store.open("d")

@@ -2,17 +2,18 @@
 import bytes { Bytes }
 import io
 import ./build_rules { Effect, Move, Position, Progress }
-import ./orders { Field, Order, OrderId }
+import ./fields { Fields }
+import ./orders { Order, OrderId }
 import ./storage/checksums { Damaged }
 import ./storage/entries { Key }
 import ./storage/model { Contents, Older, reads_agree }
 import ./storage/store { Cursor, Transaction, View }
 
 // These numbers are saved in every key, so they can't change.
-const order_space = 1                                         // id -> Order
-const progress_space = 2                                      // a field's code -> Progress
-fn entry_space(field: Field) -> Size { 100 + field.code }     // (value, id) -> nothing
-fn side_log_space(field: Field) -> Size { 200 + field.code }  // id -> Move
+const order_space = 1                                              // id -> Order
+const progress_space = 2                                           // an index's code -> Progress
+fn entry_space(fields: Fields) -> Size { 100 + fields.code() }     // (text, id) -> nothing
+fn side_log_space(fields: Fields) -> Size { 200 + fields.code() }  // id -> Move
 
 // A record passed its checksum and still can't be read, as if a newer version had written it.
 pub data UnknownRecord {}
@@ -136,65 +137,77 @@ pub fn orders_after(view: View, after: Position, limit: Int) -> List<(OrderId, O
   batch_after<Order>(view, order_space, after, limit)
 }
 
-fn progress_key(field: Field) -> Key { Key { space: progress_space, number: field.code } }
+fn progress_key(fields: Fields) -> Key { Key { space: progress_space, number: fields.code() } }
 
-// Returns none if no build has been started for the field.
-pub fn progress(view: View, field: Field) -> Progress? {
+// Returns none if no build has been started for these fields.
+pub fn progress(view: View, fields: Fields) -> Progress? {
   claim every older: Older {
-    if succeeds and reads_agree(older) { result == progress_in(view.contents(older), field) }
+    if succeeds and reads_agree(older) { result == progress_in(view.contents(older), fields) }
   }
 
-  decode<Progress>(try view.get(progress_key(field)))
+  decode<Progress>(try view.get(progress_key(fields)))
 }
 
-pub fn set_progress(edit transaction: Transaction, field: Field, to: Progress) {
+pub fn set_progress(edit transaction: Transaction, fields: Fields, to: Progress) {
   claim every older: Older {
     (was, now) = (old transaction.contents(older), transaction.contents(older))
-    same_orders(was, now) and every other: Field {
+    same_orders(was, now) and every other: Fields {
       same_index(was, now, other)
-        and progress_in(now, other) == if other == field { to } else { progress_in(was, other) }
+        and progress_in(now, other) == if other == fields { to } else { progress_in(was, other) }
     }
   }
 
-  transaction.put(progress_key(field), bytes.encode(to))
+  // Old versions know only of indexes on one field, and their edits would leave this one behind.
+  claim fields.size() == 1 or transaction.view.bars_old_versions
+
+  if fields.size() > 1 { transaction.bar_old_versions() }
+  transaction.put(progress_key(fields), bytes.encode(to))
 }
 
-pub data Index { field: Field, progress: Progress }
+pub data Index { fields: Fields, progress: Progress }
 
-// Returns every index, whether it's ready or not.
+// Returns every index by rank, whether it's ready or not.
 pub fn indexes(view: View) -> List<Index> {
   claim every older: Older {
     if succeeds and reads_agree(older) { are_indexes_of(result, view.contents(older)) }
   }
 
-  Field.all.filter_map(field => Index { field, progress: try progress(view, field) })
+  var listed = List<Index>(), cursor = whole_space(view, progress_space)
+  while cursor.next() is some((key, saved)) {
+    found = fields.from_code(key.number) else fail UnknownRecord {}
+    if key != progress_key(found) { fail UnknownRecord {} }
+    listed.push(Index { fields: found, progress: decode<Progress>(saved) })
+  }
+
+  listed.sort_by_int(index => index.fields.rank())
+  listed
 }
 
-fn entry_key(field: Field, value: Str, id: Int) -> Key {
-  Key { space: entry_space(field), text: value, number: id }
+fn entry_key(fields: Fields, value: Str, id: Int) -> Key {
+  Key { space: entry_space(fields), text: value, number: id }
 }
 
-// Reads an index's entries, by value and then by id.
-pub type Entries { cursor: Cursor, pub readonly field: ProofOnly<Field> }
-  claim @cursor.ahead.first.space == entry_space(@field)
-  claim @cursor.ahead.until <= Key { space: entry_space(@field) + 1 }
+// Reads an index's entries, by text and then by id.
+pub type Entries { cursor: Cursor, pub readonly fields: ProofOnly<Fields> }
+  claim @cursor.ahead.first.space == entry_space(@fields)
+  claim @cursor.ahead.until <= Key { space: entry_space(@fields) + 1 }
 
 pub spec fn Entries.contents(self, older: Older) -> Contents { @cursor.contents(older) }
 
 pub spec fn Entries.is_ahead(self, text: Text, id: OrderId) -> Bool {
-  @cursor.ahead.has(entry_key(@field, text, id))
+  @cursor.ahead.has(entry_key(@fields, text, id))
 }
 
 pub Entries is Iterator {
   fn next(edit self) -> (Text, OrderId)? fails UnknownRecord | Damaged | io.Error {
-    claim @field == old @field
+    claim @fields == old @fields
     claim every older: Older { identical(@contents(older), old @contents(older)) }
 
     // This is the first entry ahead, and none is passed over.
     claim every older: Older {
       if succeeds and reads_agree(older) {
         (if result is some((text, id)) {
-          (old self).is_ahead(text, id) and is_listed_in(@contents(older), @field, text, id)
+          (old self).is_ahead(text, id) and is_listed_in(@contents(older), @fields, text, id)
         })
           and every text: Text {
             every id: OrderId {
@@ -203,7 +216,7 @@ pub Entries is Iterator {
                 @is_ahead(text, id) == ((old self).is_ahead(text, id) and is_later)
               })
                 and if (old self).is_ahead(text, id) and not is_later and result != (text, id) {
-                  not is_listed_in(@contents(older), @field, text, id)
+                  not is_listed_in(@contents(older), @fields, text, id)
                 }
             }
           }
@@ -215,14 +228,14 @@ pub Entries is Iterator {
   }
 }
 
-pub fn all_entries(view: View, field: Field) -> Entries {
-  Entries { cursor: whole_space(view, entry_space(field)), field: proof_only(field) }
+pub fn all_entries(view: View, fields: Fields) -> Entries {
+  Entries { cursor: whole_space(view, entry_space(fields)), fields: proof_only(fields) }
 }
 
-pub fn entries_under(view: View, field: Field, value: Str) -> Entries {
+pub fn entries_under(view: View, fields: Fields, value: Str) -> Entries {
   from view
   claim if succeeds {
-    result.field == field and every id: OrderId { result.is_ahead(value, id) }
+    result.fields == fields and every id: OrderId { result.is_ahead(value, id) }
   }
 
   claim every older: Older {
@@ -231,34 +244,34 @@ pub fn entries_under(view: View, field: Field, value: Str) -> Entries {
 
   next_value = "{value}\u{0}"  // No text sorts between this and `value`.
   Entries {
-    cursor: view.range(entry_key(field, value, 0), entry_key(field, next_value, 0)),
-    field: proof_only(field),
+    cursor: view.range(entry_key(fields, value, 0), entry_key(fields, next_value, 0)),
+    fields: proof_only(fields),
   }
 }
 
-fn side_log_key(field: Field, id: OrderId) -> Key {
-  Key { space: side_log_space(field), number: id }
+fn side_log_key(fields: Fields, id: OrderId) -> Key {
+  Key { space: side_log_space(fields), number: id }
 }
 
-pub fn logged(view: View, field: Field, id: OrderId) -> Move? {
+pub fn logged(view: View, fields: Fields, id: OrderId) -> Move? {
   claim every older: Older {
-    if succeeds and reads_agree(older) { result == logged_in(view.contents(older), field, id) }
+    if succeeds and reads_agree(older) { result == logged_in(view.contents(older), fields, id) }
   }
 
-  decode<Move>(try view.get(side_log_key(field, id)))
+  decode<Move>(try view.get(side_log_key(fields, id)))
 }
 
 pub fn side_log_after(
   view: View,
-  field: Field,
+  fields: Fields,
   after: Position,
   limit: Int,
 ) -> List<(OrderId, Move)> {
-  batch_after<Move>(view, side_log_space(field), after, limit)
+  batch_after<Move>(view, side_log_space(fields), after, limit)
 }
 
-pub fn side_log_size(view: View, field: Field) -> Int {
-  var size = 0, cursor = whole_space(view, side_log_space(field))
+pub fn side_log_size(view: View, fields: Fields) -> Int {
+  var size = 0, cursor = whole_space(view, side_log_space(fields))
   while cursor.next() is not none { size += 1 }
   size
 }
@@ -266,7 +279,7 @@ pub fn side_log_size(view: View, field: Field) -> Int {
 // `was_logged` says whether the side log has a record for the order now.
 pub fn write_effect(
   edit transaction: Transaction,
-  field: Field,
+  fields: Fields,
   id: OrderId,
   effect: Effect,
   was_logged: Bool,
@@ -275,14 +288,14 @@ pub fn write_effect(
   claim every older: Older {
     (was, now) = (old transaction.contents(older), transaction.contents(older))
     every text: Text {
-      is_listed_in(now, field, text, id)
-        == (effect.list == text or (is_listed_in(was, field, text, id) and effect.unlist != text))
+      is_listed_in(now, fields, text, id)
+        == (effect.list == text or (is_listed_in(was, fields, text, id) and effect.unlist != text))
     }
   }
 
   claim every older: Older {
-    if was_logged or logged_in(old transaction.contents(older), field, id) is none {
-      logged_in(transaction.contents(older), field, id) == effect.logged
+    if was_logged or logged_in(old transaction.contents(older), fields, id) is none {
+      logged_in(transaction.contents(older), fields, id) == effect.logged
     }
   }
 
@@ -291,16 +304,16 @@ pub fn write_effect(
     (was, now) = (old transaction.contents(older), transaction.contents(older))
     same_orders(was, now)
       and same_progress(was, now)
-      and (every other: Field { other == field or same_index(was, now, other) })
-      and every other: OrderId { other == id or same_listing(was, now, field, other) }
+      and (every other: Fields { other == fields or same_index(was, now, other) })
+      and every other: OrderId { other == id or same_listing(was, now, fields, other) }
   }
 
-  if effect.unlist is some(value) { transaction.remove(entry_key(field, value, id)) }
-  if effect.list is some(value) { transaction.put(entry_key(field, value, id), []) }
+  if effect.unlist is some(value) { transaction.remove(entry_key(fields, value, id)) }
+  if effect.list is some(value) { transaction.put(entry_key(fields, value, id), []) }
   if effect.logged is some(pending) {
-    transaction.put(side_log_key(field, id), bytes.encode(pending))
+    transaction.put(side_log_key(fields, id), bytes.encode(pending))
   } else if was_logged {
-    transaction.remove(side_log_key(field, id))
+    transaction.remove(side_log_key(fields, id))
   }
 }
 
@@ -313,16 +326,16 @@ pub spec fn order_in(contents: Contents, id: OrderId) -> Order? {
   record_in<Order>(contents, order_key(id))
 }
 
-pub spec fn progress_in(contents: Contents, field: Field) -> Progress? {
-  record_in<Progress>(contents, progress_key(field))
+pub spec fn progress_in(contents: Contents, fields: Fields) -> Progress? {
+  record_in<Progress>(contents, progress_key(fields))
 }
 
-pub spec fn logged_in(contents: Contents, field: Field, id: OrderId) -> Move? {
-  record_in<Move>(contents, side_log_key(field, id))
+pub spec fn logged_in(contents: Contents, fields: Fields, id: OrderId) -> Move? {
+  record_in<Move>(contents, side_log_key(fields, id))
 }
 
-pub spec fn is_listed_in(contents: Contents, field: Field, text: Text, id: OrderId) -> Bool {
-  contents.get(entry_key(field, text, id)) is not none
+pub spec fn is_listed_in(contents: Contents, fields: Fields, text: Text, id: OrderId) -> Bool {
+  contents.get(entry_key(fields, text, id)) is not none
 }
 
 // These say which records a write leaves alone.
@@ -331,43 +344,43 @@ pub spec fn same_orders(was: Contents, now: Contents) -> Bool {
 }
 
 pub spec fn same_progress(was: Contents, now: Contents) -> Bool {
-  every field: Field { progress_in(now, field) == progress_in(was, field) }
+  every fields: Fields { progress_in(now, fields) == progress_in(was, fields) }
 }
 
 // An order's entries in one index, and its record in that index's side log.
-pub spec fn same_listing(was: Contents, now: Contents, field: Field, id: OrderId) -> Bool {
-  logged_in(now, field, id) == logged_in(was, field, id) and every text: Text {
-    is_listed_in(now, field, text, id) == is_listed_in(was, field, text, id)
+pub spec fn same_listing(was: Contents, now: Contents, fields: Fields, id: OrderId) -> Bool {
+  logged_in(now, fields, id) == logged_in(was, fields, id) and every text: Text {
+    is_listed_in(now, fields, text, id) == is_listed_in(was, fields, text, id)
   }
 }
 
-pub spec fn same_index(was: Contents, now: Contents, field: Field) -> Bool {
-  every id: OrderId { same_listing(was, now, field, id) }
+pub spec fn same_index(was: Contents, now: Contents, fields: Fields) -> Bool {
+  every id: OrderId { same_listing(was, now, fields, id) }
 }
 
 pub spec fn only_sets_order(was: Contents, now: Contents, id: OrderId, to: Order?) -> Bool {
   same_progress(was, now)
-    and (every field: Field { same_index(was, now, field) })
+    and (every fields: Fields { same_index(was, now, fields) })
     and every other: OrderId {
       order_in(now, other) == if other == id { to } else { order_in(was, other) }
     }
 }
 
-pub spec fn only_changes_index(was: Contents, now: Contents, field: Field) -> Bool {
-  same_orders(was, now) and every other: Field {
-    other == field
+pub spec fn only_changes_index(was: Contents, now: Contents, fields: Fields) -> Bool {
+  same_orders(was, now) and every other: Fields {
+    other == fields
       or (same_index(was, now, other) and progress_in(now, other) == progress_in(was, other))
   }
 }
 
 // Whether `listed` has each index once, with its saved progress.
 pub spec fn are_indexes_of(listed: [Index], contents: Contents) -> Bool {
-  (every index in listed { progress_in(contents, index.field) == index.progress })
+  (every index in listed { progress_in(contents, index.fields) == index.progress })
     and (every i in 0..listed.size {
-      every j in 0..i { listed[i].field != listed[j].field }
+      every j in 0..i { listed[i].fields != listed[j].fields }
     })
-    and every field: Field {
-      progress_in(contents, field) is none or any index in listed { index.field == field }
+    and every fields: Fields {
+      progress_in(contents, fields) is none or any index in listed { index.fields == fields }
     }
 }
 

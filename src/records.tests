@@ -15,8 +15,12 @@ test "a record that can't be decoded isn't taken for a missing one" {
   expect order(view, 1) fails UnknownRecord {}
   expect all_orders(view).list() fails UnknownRecord {}
   expect orders_after(view, 0, 9) fails UnknownRecord {}
-  expect indexes(store_with(progress_key(:note), "?")) fails UnknownRecord {}
-  expect logged(store_with(side_log_key(:note, 1), "?"), :note, 1) fails UnknownRecord {}
+  expect indexes(store_with(progress_key(Fields(:note)), "?")) fails UnknownRecord {}
+  expect logged(
+    store_with(side_log_key(Fields(:note), 1), "?"),
+    Fields(:note),
+    1,
+  ) fails UnknownRecord {}
 }
 
 test "a key that this version wouldn't write is refused" {
@@ -27,6 +31,14 @@ test "a key that this version wouldn't write is refused" {
   with_text = store_with(Key { ..order_key(1), text: "x" }, saved)
   expect orders_after(with_text, 0, 9) fails UnknownRecord {}
 
-  with_no_id = store_with(entry_key(:note, "x", 0), [])
-  expect all_entries(with_no_id, :note).list() fails UnknownRecord {}
+  for key in [
+    Key { ..progress_key(Fields(:note)), text: "x" },
+    Key { space: progress_space, number: 5 },
+  ] {
+    io.remove_tree("d")
+    expect indexes(store_with(key, bytes.encode(Progress.ready))) fails UnknownRecord {}
+  }
+
+  with_no_id = store_with(entry_key(Fields(:note), "x", 0), [])
+  expect all_entries(with_no_id, Fields(:note)).list() fails UnknownRecord {}
 }
