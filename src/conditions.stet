@@ -17,3 +17,17 @@ pub fn Condition.accepts(self, text: Str) -> Bool {
 pub fn are_met(conditions: [Condition], order: Order) -> Bool {
   conditions.all(condition => condition.accepts(order.value(condition.field)))
 }
+
+// Returns the value of a field's first `=` condition, if it has one.
+pub fn required_value(conditions: [Condition], field: Field) -> Text? {
+  conditions.first_where(
+    condition => condition.field == field and condition.operator is :equals
+  )?.value
+}
+
+// Returns the value of a field's longest `^=` condition, if it has one.
+pub fn required_start(conditions: [Condition], field: Field) -> Text? {
+  starts =
+    conditions.filter(condition => condition.field == field and condition.operator is :begins_with)
+  starts.max_by(condition => condition.value.size)?.value
+}
