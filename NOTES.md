@@ -53,8 +53,8 @@ None.
   killed. If it finds a mismatch, or a restore sets the build back meanwhile, `build` exits with 3,
   and queries keep reading the table.
 - `verify` stops at the first index that doesn't match, and exits with 3. So do `find` and `search`
-  at an index entry that the table doesn't bear out, having printed only matching orders up to that
-  entry's number, and no count.
+  at an index entry that the table doesn't bear out, having printed only the orders before it by
+  number, and no count.
 - A store that an earlier version wrote stays readable, with its indexes and unfinished builds.
 - A command keeps to the folder that it opened. If that's moved or replaced meanwhile, a change that
   has begun is saved there, and the next one stops the command with exit code 3.

@@ -31,3 +31,16 @@ pub fn required_start(conditions: [Condition], field: Field) -> Text? {
     conditions.filter(condition => condition.field == field and condition.operator is :begins_with)
   starts.max_by(condition => condition.value.size)?.value
 }
+
+// Returns false if the conditions contradict each other, as `tram=20` and `tram=204` do.
+pub fn can_be_met(conditions: [Condition]) -> Bool {
+  Field.all.all(field => {
+    own = conditions.filter(condition => condition.field == field)
+    if required_value(conditions, field) is some(value) {
+      return own.all(condition => condition.accepts(value))
+    }
+
+    start = required_start(conditions, field) else return true
+    own.all(condition => condition.operator is :differs or condition.accepts(start))
+  })
+}

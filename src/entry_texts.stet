@@ -3,6 +3,7 @@
 // For one field that's its value. With several, each value but the last is ended by two NULs, and a
 // NUL inside it becomes a NUL and a 1. So values never run together, and the orders that share
 // their leading values are next to each other. These texts are saved, so none of that can change.
+import ./conditions { Condition, required_start, required_value }
 import ./fields { Fields }
 import ./orders { Order }
 
@@ -12,6 +13,26 @@ pub fn text_of(order: Order, fields: Fields) -> Text {
 }
 
 pub fn text_for(order: Order?, fields: Fields) -> Text? { text_of(try order, fields) }
+
+// Some of an index's texts: just `text` if it's whole, or else all those that begin with it.
+pub data Span { text: Text, is_whole: Bool }
+
+pub fn Span.has(self, text: Str) -> Bool {
+  if @is_whole { text == @text } else { text.starts_with(@text) }
+}
+
+// Returns the texts that are left by the `=` conditions on an index's leading fields, and by any
+// `^=` on the field after those.
+pub fn span_for(fields: Fields, wanted: [Condition]) -> Span {
+  value = required_value(wanted, fields.first) else {
+    start = required_start(wanted, fields.first) else ""
+    return Span { text: if fields.size() == 1 { start } else { escape(start) }, is_whole: false }
+  }
+
+  rest = fields.rest() else return Span { text: value, is_whole: true }
+  inner = span_for(rest, wanted)
+  Span { ..inner, text: join(value, inner.text) }
+}
 
 fn join(value: Str, rest: Str) -> Text { "{escape(value)}\u{0}\u{0}{rest}" }
 

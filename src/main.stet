@@ -62,6 +62,7 @@ data Find {
 data Search {
   count: Bool,       // print only the number of matches
   count_by: Field?,  // print the number of matches for each value in this field
+  explain: Bool,     // say on standard error which index was read, if any
 } where not count or count_by is none, "--count and --count-by can't be used together"
 
 Search is cli.Cli { count_by as "--count-by FIELD" }
@@ -156,27 +157,34 @@ fn find(folder: Path, field: Field, value: Str, options: Find) {
 
 fn search(folder: Path, wanted: [Condition], options: Search) {
   view = store.open(folder)
-  if options.count_by is some(field) {
+  index = if options.count_by is some(field) {
     print_counts_by(view, wanted, field)
   } else if options.count {
     print_count(view, wanted)
   } else {
     searching.search(view, wanted, print_order)
   }
+
+  source = if index is some(fields) { "index on {fields}" } else { "table" }
+  if options.explain { io.print_error("depot: read the {source}") }
 }
 
-fn print_count(view: View, wanted: [Condition]) {
+// These two return the index that they read.
+fn print_count(view: View, wanted: [Condition]) -> Fields? {
   var count = 0
-  searching.search(view, wanted, _ => count += 1)
+  index = searching.search(view, wanted, _ => count += 1)
   Console.print("{count}")
+  index
 }
 
-fn print_counts_by(view: View, wanted: [Condition], field: Field) {
+fn print_counts_by(view: View, wanted: [Condition], field: Field) -> Fields? {
   var tally = Tally.new()
-  searching.search(view, wanted, order => tally.add(order.value(field)))
+  index = searching.search(view, wanted, order => tally.add(order.value(field)))
   for entry in tally.ranked() {
     Console.print("\{\"{field.name}\":{json.encode(entry.value)},\"count\":{entry.count}\}")
   }
+
+  index
 }
 
 fn build(folder: Path, named: Fields?, options: Build, turns: Turns) {

@@ -1094,3 +1094,106 @@ test "whatever fails, old versions are barred just when an index on several fiel
     expect admits_old_versions() == not depot("status").contains("tram,status")
   })
 }
+
+// Returns what a search prints, and what it says that it read.
+fn searched(arguments: Str) -> (Text, Text) {
+  ended = run_command("d search {arguments} --explain")
+  expect ended.exit_code == 0 and ended.stderr.starts_with("depot: read the ")
+  (ended.stdout, ended.stderr.trim_prefix("depot: read the ").trim_suffix("\n"))
+}
+
+test "searches and counts read an index on two fields once it's ready" with scenarios {
+  rows = [
+    ("204", "BRK-07", "open"),
+    ("204", "DOOR-1", "open"),
+    ("20", "4BRK-02", "open"),
+    ("204", "BRK-02", "done"),
+    ("311", "BRK-02", "open"),
+    ("204", "BRK-02", "parts"),
+    ("204", "brk-02", "open"),
+    ("311", "brk-02", "open"),
+  ]
+
+  with_store(() => {
+    for at, (tram, defect, status) in rows {
+      _ = depot("add {at + 1} --tram {tram} --defect {defect} --status {status}")
+    }
+
+    expect depot("build tram,defect --batch-size 3 --steps 1")
+      == "tram,defect: scanned up to order 3, 0 in the side log\n"
+    for change in ["2 --defect BRK-09", "1 --mechanic Ann", "5 --tram 204"] {
+      _ = depot("update {change}")
+    }
+
+    expect searched("tram=204 defect^=BRK- --count") == ("5\n", "table")
+
+    expect depot("build") == "tram,defect: ready\n"
+    expect searched("tram=204 defect^=BRK- --count") == ("5\n", "index on tram,defect")
+    expect searched("status!=done defect^=BRK- tram=204")
+      == ([1, 2, 5, 6].map(id => depot("get {id}")).join(""), "index on tram,defect")
+
+    counts = [
+      `{"defect":"BRK-02","count":2}`,
+      `{"defect":"4BRK-02","count":1}`,
+      `{"defect":"BRK-07","count":1}`,
+      `{"defect":"BRK-09","count":1}`,
+      `{"defect":"brk-02","count":1}`,
+      "",
+    ]
+
+    expect searched("tram^=20 status!=done --count-by defect")
+      == (counts.join("\n"), "index on tram,defect")
+    expect searched("tram=204 tram=20") == ("", "index on tram,defect")
+    expect searched("defect=BRK-09") == (depot("get 2"), "table")
+  })
+}
+
+test "a search reports an index entry that the table doesn't bear out, and prints no count"
+    with scenarios {
+  with_store(() => {
+    add_orders(["AA", "AB", "AA"])
+    _ = depot("build defect")
+    tamper(Fields(:defect), 2, Effect { unlist: "AB", list: "AC" })
+    mismatch = failure(3, "the index on defect doesn't match the table")
+    expect run_command("d search defect^=A") == CommandResult { ..mismatch, stdout: depot("get 1") }
+    for option in ["--count", "--count-by defect"] {
+      expect run_command("d search defect^=A {option}") == mismatch
+    }
+  })
+}
+
+test "whatever fails while builders and editors race, searches agree with the table"
+    with scenarios {
+  set_time_limit(120s)
+  with_half_built_index(() => {
+    commands = [
+      "update 1 --defect C",
+      "update 3 --status done",
+      "delete 2",
+      "build status,defect --batch-size 1",
+      "build status,defect",
+      "search status= defect^=A",
+    ]
+
+    ended = simulate(() => tasks.map_index(commands.size, at => run_command("d {commands[at]}")))
+    power_loss()
+    if ended[5].exit_code == 0 {
+      expect ids_in(ended[5].stdout).filter(id => id != 1 and id != 3) == [4]
+    }
+
+    table = orders_in("d")
+    if ended[0].stdout != "" { expect table.has(Order { id: 1, defect: "C" }) }
+    if ended[1].stdout != "" {
+      expect table.has(Order { id: 3, defect: "A", status: "done" })
+    }
+
+    if ended[2].stdout != "" { expect not table.any(order => order.id == 2) }
+
+    expect depot("build status,defect") == "status,defect: ready\n"
+    for defect in ["A", "B", "C"] {
+      matching = table.filter(order => order.status == "" and order.defect == defect)
+      expect searched("status= defect={defect}")
+        == (matching.map(order => "{json.encode(order)}\n").join(""), "index on status,defect")
+    }
+  })
+}

@@ -249,6 +249,16 @@ pub fn entries_under(view: View, fields: Fields, value: Str) -> Entries {
   }
 }
 
+// Reads from the text `first` to the end of the index.
+pub fn entries_from(view: View, fields: Fields, first: Str) -> Entries {
+  from view
+
+  Entries {
+    cursor: view.range(entry_key(fields, first, 0), Key { space: entry_space(fields) + 1 }),
+    fields: proof_only(fields),
+  }
+}
+
 fn side_log_key(fields: Fields, id: OrderId) -> Key {
   Key { space: side_log_space(fields), number: id }
 }
