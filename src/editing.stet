@@ -2,7 +2,7 @@
 import io
 import ./build_rules
 import ./invariant { is_in_step, same_stages, would_be_in_step }
-import ./entry_texts { text_for }
+import ./entry_texts { text_of }
 import ./fields { Fields }
 import ./orders { Edit, Order, OrderId, Refusal, after_edits }
 import ./records { Index, are_indexes_of, only_changes_index, order_in, progress_in, same_orders }
@@ -190,8 +190,8 @@ fn pass_on(
   effect = build_rules.effect_of_edit(
     index.progress,
     id,
-    text_for(before, fields),
-    text_for(after, fields),
+    before.map(order => text_of(order, fields)),
+    after.map(order => text_of(order, fields)),
     logged,
   )
   records.write_effect(edit transaction, fields, id, effect, was_logged: logged is not none)

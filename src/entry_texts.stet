@@ -8,11 +8,11 @@ import ./fields { Fields }
 import ./orders { Order }
 
 pub fn text_of(order: Order, fields: Fields) -> Text {
+  claim result == spelling(order, fields) and text_for(order, fields) == result
+
   value = order.value(fields.first)
   if fields.rest() is some(rest) { join(value, text_of(order, rest)) } else { value }
 }
-
-pub fn text_for(order: Order?, fields: Fields) -> Text? { text_of(try order, fields) }
 
 // Some of an index's texts: just `text` if it's whole, or else all those that begin with it.
 pub data Span { text: Text, is_whole: Bool }
@@ -34,9 +34,94 @@ pub fn span_for(fields: Fields, wanted: [Condition]) -> Span {
   Span { ..inner, text: join(value, inner.text) }
 }
 
-fn join(value: Str, rest: Str) -> Text { "{escape(value)}\u{0}\u{0}{rest}" }
+fn join(value: Str, rest: Str) -> Text {
+  claim result == joined(value, rest)
 
-fn escape(value: Str) -> Text { value.replace("\u{0}", "\u{0}\u{1}") }
+  "{escape(value)}\u{0}\u{0}{rest}"
+}
+
+fn escape(value: Str) -> Text {
+  claim result == escaped(value) by { replacing_escapes(value) }
+
+  value.replace("\u{0}", "\u{0}\u{1}")
+}
+
+// The rest is for claims. This is `text_of`, or none if that's too long for any program to hold.
+pub spec fn text_for(order: Order, fields: Fields) -> Text? {
+  opaque
+
+  claim if result is some(text) { text.size <= Size.max_items() }
+  claim if fields.second is none { result == order.value(fields.first) }
+
+  spelled = spelling(order, fields)
+  if spelled.size <= Size.max_items() { spelled.utf8() } else { none }
+}
+
+pub spec fn spelling(order: Order, fields: Fields) -> [u8] {
+  decreases fields.size()
+
+  value = order.value(fields.first).bytes
+  if fields.rest() is some(rest) { joined(value, spelling(order, rest)) } else { value }
+}
+
+spec fn joined(value: [u8], rest: [u8]) -> [u8] { escaped(value) + [0, 0] + rest }
+
+spec fn escaped(value: [u8]) -> [u8] {
+  first = value.first() else return []
+  (if first == 0 { [0, 1] } else { [first] }) + escaped(value[1..])
+}
+
+// Values never run together: two orders share a text only if they agree in each of the fields.
+pub proof fn a_text_has_its_own_values(a: Order, b: Order, fields: Fields) {
+  decreases fields.size()
+  require spelling(a, fields) == spelling(b, fields)
+  claim a.value(fields.first) == b.value(fields.first)
+  claim if fields.second is some(field) { a.value(field) == b.value(field) }
+  claim if fields.third is some(field) { a.value(field) == b.value(field) }
+
+  if fields.rest() is some(rest) {
+    joining_keeps_apart(
+      a.value(fields.first),
+      spelling(a, rest),
+      b.value(fields.first),
+      spelling(b, rest),
+    )
+    a_text_has_its_own_values(a, b, rest)
+  }
+}
+
+proof fn joining_keeps_apart(a: [u8], after_a: [u8], b: [u8], after_b: [u8]) {
+  require joined(a, after_a) == joined(b, after_b)
+  claim a == b and after_a == after_b
+
+  if a.size > 0 and b.size > 0 { joining_keeps_apart(a[1..], after_a, b[1..], after_b) }
+}
+
+proof fn escaping_goes_by_parts(start: [u8], end: [u8]) {
+  claim escaped(start + end) == escaped(start) + escaped(end)
+
+  if start.size > 0 { escaping_goes_by_parts(start[1..], end) }
+}
+
+proof fn only_a_nul_is_escaped(value: [u8]) {
+  require not value.has(0)
+  claim escaped(value) == value
+
+  if value.size > 0 { only_a_nul_is_escaped(value[1..]) }
+}
+
+proof fn replacing_escapes(value: [u8]) {
+  decreases value.size
+  claim value.replace("\u{0}", "\u{0}\u{1}") == escaped(value)
+
+  if value.find_bytes("\u{0}") is some(at) {
+    replacing_escapes(value[at + 1..])
+    only_a_nul_is_escaped(value[..at])
+    escaping_goes_by_parts(value[..at], value[at..])
+  } else {
+    only_a_nul_is_escaped(value)
+  }
+}
 
 expect text_of(Order { id: 1, note: "a\u{0}" }, Fields(:note)) == "a\u{0}"
 

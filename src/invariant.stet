@@ -13,8 +13,10 @@ import ./storage/model { Contents }
 
 // The text that the index should list the order under, or none if there's no such order.
 pub spec fn value_in(contents: Contents, fields: Fields, id: OrderId) -> Text? {
-  text_for(order_in(contents, id), fields)
+  value_of(order_in(contents, id), fields)
 }
+
+spec fn value_of(order: Order?, fields: Fields) -> Text? { text_for(try order, fields) }
 
 // The index lists every order under its value, and lists nothing else.
 pub spec fn is_exact(contents: Contents, fields: Fields) -> Bool {
@@ -74,7 +76,7 @@ pub spec fn would_be_in_step(
   every other: OrderId {
     every text: Text {
       watched = watch(contents, fields, other, text)
-      value: Text? = if other == id { text_for(order, fields) } else { watched.value }
+      value: Text? = if other == id { value_of(order, fields) } else { watched.value }
       build_proofs.is_in_step(stage_in(contents, fields), Watched { ..watched, value })
     }
   }

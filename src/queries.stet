@@ -1,7 +1,7 @@
 // Finds the orders that have a value in a field.
 import ./checking { Mismatch }
 import ./fields { Fields }
-import ./invariant { is_in_step, value_in }
+import ./invariant { is_in_step }
 import ./orders { Field, Order, OrderId }
 import ./records { is_listed_in, order_in }
 import ./storage/model { Older, reads_agree }
@@ -33,7 +33,7 @@ pub fn find<E>(view: View, field: Field, value: Str, visit: fn(Order) fails E) -
     contents = view.contents(older)
     if succeeds and reads_agree(older) and is_in_step(contents) {
       every id: OrderId {
-        value_in(contents, Fields(field), id) != value or was_given(id)
+        order_in(contents, id)?.value(field) != value or was_given(id)
       }
     }
   }
@@ -46,7 +46,7 @@ pub fn find<E>(view: View, field: Field, value: Str, visit: fn(Order) fails E) -
         identical(_rest.contents(older), contents)
           and if reads_agree(older) {
             has_given_none_ahead(_rest) and every id: OrderId {
-              _rest.is_ahead(id) or value_in(contents, Fields(field), id) != value or was_given(id)
+              _rest.is_ahead(id) or order_in(contents, id)?.value(field) != value or was_given(id)
             }
           }
       }
@@ -67,7 +67,7 @@ pub fn find<E>(view: View, field: Field, value: Str, visit: fn(Order) fails E) -
         and if reads_agree(older) {
           has_given_none_ahead(table) and every other: OrderId {
             _rest.is_ahead(value, other)
-              or not is_listed_in(contents, Fields(field), value, other)
+              or not is_listed_in(contents, fields, value, other)
               or was_given(other)
           }
         }

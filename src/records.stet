@@ -174,6 +174,25 @@ pub fn indexes(view: View) -> List<Index> {
 
   var listed = List<Index>(), cursor = whole_space(view, progress_space)
   while cursor.next() is some((key, saved)) {
+    invariant every older: Older {
+      contents = view.contents(older)
+      identical(cursor.contents(older), contents)
+        and if reads_agree(older) {
+          (every index in listed {
+            progress_in(contents, index.fields) == index.progress
+              and not cursor.ahead.has(progress_key(index.fields))
+          })
+            and (every i in 0..listed.size {
+              every j in 0..i { listed[i].fields != listed[j].fields }
+            })
+            and every other: Fields {
+              cursor.ahead.has(progress_key(other))
+                or progress_in(contents, other) is none
+                or any index in listed { index.fields == other }
+            }
+        }
+    }
+
     found = fields.from_code(key.number) else fail UnknownRecord {}
     if key != progress_key(found) { fail UnknownRecord {} }
     listed.push(Index { fields: found, progress: decode<Progress>(saved) })
