@@ -3,9 +3,9 @@
 // For one field that's its value. With several, each value but the last is ended by two NULs, and a
 // NUL inside it becomes a NUL and a 1. So values never run together, and the orders that share
 // their leading values are next to each other. These texts are saved, so none of that can change.
-import ./conditions { Condition, required_start, required_value }
+import ./conditions { Condition, meets_all, required_start, required_value }
 import ./fields { Fields }
-import ./orders { Order }
+import ./orders { Field, Order }
 
 pub fn text_of(order: Order, fields: Fields) -> Text {
   claim result == spelling(order, fields) and text_for(order, fields) == result
@@ -18,14 +18,29 @@ pub fn text_of(order: Order, fields: Fields) -> Text {
 pub data Span { text: Text, is_whole: Bool }
 
 pub fn Span.has(self, text: Str) -> Bool {
+  claim result == @covers(text)
+
   if @is_whole { text == @text } else { text.starts_with(@text) }
 }
 
 // Returns the texts that are left by the `=` conditions on an index's leading fields, and by any
 // `^=` on the field after those.
 pub fn span_for(fields: Fields, wanted: [Condition]) -> Span {
+  // No order that meets the conditions is outside it.
+  claim every order: Order {
+    if meets_all(order, wanted) { result.covers(spelling(order, fields)) }
+  }
+
   value = required_value(wanted, fields.first) else {
     start = required_start(wanted, fields.first) else ""
+    prove every order: Order {
+      if meets_all(order, wanted) {
+        escaped(start).is_prefix_of(escaped(order.value(fields.first)))
+      }
+    } by {
+      escaping_goes_by_parts(start, order.value(fields.first).bytes[start.size..])
+    }
+
     return Span { text: if fields.size() == 1 { start } else { escape(start) }, is_whole: false }
   }
 
@@ -51,14 +66,27 @@ pub spec fn text_for(order: Order, fields: Fields) -> Text? {
   opaque
 
   claim if result is some(text) { text.size <= Size.max_items() }
+  claim if result is some(text) { text == spelling(order, fields) }
+  claim if is_of_real_size(order) { result is not none }
   claim if fields.second is none { result == order.value(fields.first) }
 
   spelled = spelling(order, fields)
   if spelled.size <= Size.max_items() { spelled.utf8() } else { none }
 }
 
+// No field holds over a terabyte.
+pub spec fn is_of_real_size(order: Order) -> Bool {
+  every field: Field { order.value(field).size <= 1 << 40 }
+}
+
 pub spec fn spelling(order: Order, fields: Fields) -> [u8] {
   decreases fields.size()
+  claim is_utf8(result) by {
+    replacing_escapes(order.value(fields.first))
+    utf8_replaced(order.value(fields.first), "\u{0}", "\u{0}\u{1}")
+  }
+
+  claim if is_of_real_size(order) { result.size <= fields.size() * (1 << 42) }
 
   value = order.value(fields.first).bytes
   if fields.rest() is some(rest) { joined(value, spelling(order, rest)) } else { value }
@@ -67,8 +95,33 @@ pub spec fn spelling(order: Order, fields: Fields) -> [u8] {
 spec fn joined(value: [u8], rest: [u8]) -> [u8] { escaped(value) + [0, 0] + rest }
 
 spec fn escaped(value: [u8]) -> [u8] {
+  claim result.size <= 2 * value.size
+
   first = value.first() else return []
   (if first == 0 { [0, 1] } else { [first] }) + escaped(value[1..])
+}
+
+pub spec fn Span.covers(self, text: [u8]) -> Bool {
+  if @is_whole { text == @text } else { @text.bytes.is_prefix_of(text) }
+}
+
+// A span's texts are next to each other in an index, and start at its own.
+pub proof fn a_span_has_no_gaps(span: Span, between: [u8], covered: [u8]) {
+  require span.covers(covered)
+  claim not covered.less(span.text)
+  claim if not between.less(span.text) and not covered.less(between) { span.covers(between) }
+
+  a_prefix_has_no_gaps(span.text, between, covered)
+}
+
+proof fn a_prefix_has_no_gaps(start: [u8], between: [u8], covered: [u8]) {
+  require start.is_prefix_of(covered)
+  claim not covered.less(start)
+  claim if not between.less(start) and not covered.less(between) { start.is_prefix_of(between) }
+
+  if start.size > 0 {
+    a_prefix_has_no_gaps(start[1..], between[min(1, between.size)..], covered[1..])
+  }
 }
 
 // Values never run together: two orders share a text only if they agree in each of the fields.

@@ -32,6 +32,10 @@ fn preference(fields: Fields, wanted: [Condition]) -> (Int, Bool, Size, Size) {
 
 // Returns none if the search has to read the table.
 pub fn choose(indexes: [Index], wanted: [Condition]) -> Fields? {
+  claim if result is some(chosen) {
+    any index in indexes { index.fields == chosen and index.progress is :ready }
+  }
+
   usable = indexes.filter(index => is_usable(index, wanted))
   usable.min_by(index => preference(index.fields, wanted))?.fields
 }

@@ -271,6 +271,15 @@ pub fn entries_under(view: View, fields: Fields, value: Str) -> Entries {
 // Reads from the text `first` to the end of the index.
 pub fn entries_from(view: View, fields: Fields, first: Str) -> Entries {
   from view
+  claim if succeeds {
+    result.fields == fields and every text: Text {
+      every id: OrderId { result.is_ahead(text, id) == (text >= first) }
+    }
+  }
+
+  claim every older: Older {
+    if succeeds { identical(result.contents(older), view.contents(older)) }
+  }
 
   Entries {
     cursor: view.range(entry_key(fields, first, 0), Key { space: entry_space(fields) + 1 }),
