@@ -16,6 +16,7 @@ pub fn Condition.accepts(self, text: Str) -> Bool {
 
 // The same in a user's terms, for claims.
 pub spec fn meets_all(order: Order, conditions: [Condition]) -> Bool {
+  opaque
   every condition in conditions {
     held = order.value(condition.field)
     match condition.operator {

@@ -107,7 +107,10 @@ pub spec fn Span.covers(self, text: [u8]) -> Bool {
 
 // A span's texts are next to each other in an index, and start at its own.
 pub proof fn a_span_has_no_gaps(span: Span, between: [u8], covered: [u8]) {
+  about span.covers(between), span.covers(covered)
+
   require span.covers(covered)
+
   claim not covered.less(span.text)
   claim if not between.less(span.text) and not covered.less(between) { span.covers(between) }
 

@@ -83,13 +83,13 @@ pub fn find<E>(view: View, field: Field, value: Str, visit: fn(Order) fails E) -
 }
 
 // A claim can't name the calls of `visit`, so they all go through here.
-fn give<E>(order: Order, visit: fn(Order) fails E) { visit(order) }
+pub fn give<E>(order: Order, visit: fn(Order) fails E) { visit(order) }
 
-spec fn was_given(id: OrderId) -> Bool {
+pub spec fn was_given(id: OrderId) -> Bool {
   any give(order, _) returned _ { order.id == id }
 }
 
-spec fn has_given_none_ahead(table: records.Orders) -> Bool {
+pub spec fn has_given_none_ahead(table: records.Orders) -> Bool {
   every give(order, _) returned _ {
     every id: OrderId { id > order.id or not table.is_ahead(id) }
   }

@@ -257,6 +257,12 @@ pub fn entries_under(view: View, fields: Fields, value: Str) -> Entries {
     result.fields == fields and every id: OrderId { result.is_ahead(value, id) }
   }
 
+  claim if succeeds {
+    every text: Text {
+      every id: OrderId { not result.is_ahead(text, id) or text >= value }
+    }
+  }
+
   claim every older: Older {
     if succeeds { identical(result.contents(older), view.contents(older)) }
   }
