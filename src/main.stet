@@ -169,8 +169,10 @@ fn search(folder: Path, wanted: [Condition], options: Search) {
   if options.explain { io.print_error("depot: read the {source}") }
 }
 
-// These two return the index that they read.
+// These two return the index that they read. Neither prints a count if the search is cut short.
 fn print_count(view: View, wanted: [Condition]) -> Fields? {
+  claim before Console.print(_) { searching.search returned _ }
+
   var count = 0
   index = searching.search(view, wanted, _ => count += 1)
   Console.print("{count}")
@@ -178,6 +180,8 @@ fn print_count(view: View, wanted: [Condition]) -> Fields? {
 }
 
 fn print_counts_by(view: View, wanted: [Condition], field: Field) -> Fields? {
+  claim before Console.print(_) { searching.search returned _ }
+
   var tally = Tally.new()
   index = searching.search(view, wanted, order => tally.add(order.value(field)))
   for entry in tally.ranked() {
