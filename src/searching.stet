@@ -1,4 +1,5 @@
 // Finds the orders that meet several conditions.
+import sorted
 import ./checking { Mismatch }
 import ./conditions { Condition, are_met, can_be_met, meets_all }
 import ./entry_texts { Span, is_of_real_size, span_for, text_of }
@@ -172,6 +173,6 @@ fn listings_in(view: View, fields: Fields, span: Span) -> List<Listing> {
     listings.push(Listing { id, checksum: checksum(text) })
   }
 
-  listings.sort_by_int(listing => listing.id)
+  sorted.sort_unstable(edit listings, (a, b) => a.id < b.id)  // This needs no second list.
   listings
 }
