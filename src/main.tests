@@ -1197,3 +1197,20 @@ test "whatever fails while builders and editors race, searches agree with the ta
     }
   })
 }
+
+// The first version with indexes on several fields wrote this store, so never write it again. Its
+// three orders had the note "old", and order 1 became "new" behind the scan.
+const several_store = embed "golden/several/"
+
+test "the first indexes on several fields can still be read and resumed" with scenarios {
+  with_store(() => {
+    for (name, contents) in several_store { write_file("d/{name}", contents) }
+    expect depot("status")
+      == "tram,status: ready\nnote,tram,status: scanned up to order 2, 1 in the side log\n"
+    expect searched("tram=204 status=open") == (depot("get 1"), "index on tram,status")
+    expect depot("build") == "note,tram,status: ready\n"
+    expect searched("note=old tram^=204")
+      == (depot("get 2") + depot("get 3"), "index on note,tram,status")
+    expect orders_in("d").map(order => order.tram) == ["204", "204\u{0}", "204"]
+  })
+}

@@ -4,8 +4,16 @@
 set -eu
 export LC_ALL=C
 
+index=${1:-defect}
+
 depot() { "$PROGRAM" orders "$@"; }
 fail() { echo "$1"; exit 1; }
+
+query() {
+  if [ "$index" = defect ]; then depot find defect "$1" --explain
+  else depot search "defect=$1" --explain
+  fi
+}
 
 editor='' builder=''
 trap 'kill -9 $editor $builder 2> /dev/null || true; wait' EXIT
@@ -99,13 +107,13 @@ kill_check_when() {
   builder=''
   exec 9<&-
 
-  [ "$(depot status)" = 'defect: checking' ] || fail "after a killed check: $(depot status)"
-  depot find defect NEW --explain 2>&1 > /dev/null | grep -q 'read the table'
+  [ "$(depot status)" = "$index: checking" ] || fail "after a killed check: $(depot status)"
+  query NEW 2>&1 > /dev/null | grep -q 'read the table'
 }
 
 depot init
 seq 100000 | sed 's/.*/{"op":"add","id":&,"defect":"OLD"}/' | depot apply > /dev/null
-depot build defect --batch-size 50000 --steps 1 > /dev/null
+depot build "$index" --batch-size 50000 --steps 1 > /dev/null
 for round in 1 2 3 4; do kill_during scanned "$round"; done
 
 # These fill the side log. No round edits them, so only the merge can take them out.
@@ -119,12 +127,12 @@ start_editor 9
 kill_editor
 kill_check_when is_waiting_for_turn
 
-[ "$(depot build)" = 'defect: ready' ]
+[ "$(depot build)" = "$index: ready" ]
 expect_acknowledged_edits
 depot verify > /dev/null
 depot list > table
 for defect in OLD NEW LOGGED; do
-  depot find defect "$defect" --explain > "$defect" 2> source
+  query "$defect" > "$defect" 2> source
   grep -q 'read the index' source
   grep "\"defect\":\"$defect\"" table | cmp - "$defect"
 done
