@@ -25,8 +25,9 @@ None.
 - A field holds any UTF-8 text. Other bytes are refused, with exit code 2.
 - `find` and `search` compare exactly, so case and spaces count. The empty text is a value like any
   other, and every value begins with it.
-- Conditions that contradict each other aren't an error: the search finds nothing. With no matches,
-  `--count` prints 0, and `--count-by` prints nothing.
+- Conditions that contradict each other aren't an error. The search finds nothing, and reads no
+  entry of the index that it chose.
+- With no matches, `--count` prints 0, and `--count-by` prints nothing.
 - Indexes are listed by comparing their fields in turn, in the order tram, defect, status, mechanic,
   note. So `tram` comes before `tram,status`, and that before `defect`.
 - `apply` stops at the first line that's refused or invalid, which includes a blank line or an
@@ -55,7 +56,9 @@ None.
 - `verify` stops at the first index that doesn't match, and exits with 3. So do `find` and `search`
   at an index entry that the table doesn't bear out, having printed only the orders before it by
   number, and no count.
-- A store that an earlier version wrote stays readable, with its indexes and unfinished builds.
+- A store that an earlier version wrote stays readable, with its indexes and unfinished builds. That
+  version can go on using it until an index on several fields is started. After that it can't even
+  read it, and reports `head` as damaged.
 - A command keeps to the folder that it opened. If that's moved or replaced meanwhile, a change that
   has begun is saved there, and the next one stops the command with exit code 3.
 - A running `apply` doesn't notice if its segments are deleted, and goes on acknowledging edits. The
