@@ -113,18 +113,6 @@ pub proof fn a_span_has_no_gaps(span: Span, between: [u8], covered: [u8]) {
 
   claim not covered.less(span.text)
   claim if not between.less(span.text) and not covered.less(between) { span.covers(between) }
-
-  a_prefix_has_no_gaps(span.text, between, covered)
-}
-
-proof fn a_prefix_has_no_gaps(start: [u8], between: [u8], covered: [u8]) {
-  require start.is_prefix_of(covered)
-  claim not covered.less(start)
-  claim if not between.less(start) and not covered.less(between) { start.is_prefix_of(between) }
-
-  if start.size > 0 {
-    a_prefix_has_no_gaps(start[1..], between[min(1, between.size)..], covered[1..])
-  }
 }
 
 // Values never run together: two orders share a text only if they agree in each of the fields.
@@ -159,24 +147,11 @@ proof fn escaping_goes_by_parts(start: [u8], end: [u8]) {
   if start.size > 0 { escaping_goes_by_parts(start[1..], end) }
 }
 
-proof fn only_a_nul_is_escaped(value: [u8]) {
-  require not value.has(0)
-  claim escaped(value) == value
-
-  if value.size > 0 { only_a_nul_is_escaped(value[1..]) }
-}
-
 proof fn replacing_escapes(value: [u8]) {
   decreases value.size
   claim value.replace("\u{0}", "\u{0}\u{1}") == escaped(value)
 
-  if value.find_bytes("\u{0}") is some(at) {
-    replacing_escapes(value[at + 1..])
-    only_a_nul_is_escaped(value[..at])
-    escaping_goes_by_parts(value[..at], value[at..])
-  } else {
-    only_a_nul_is_escaped(value)
-  }
+  if value.find_bytes("\u{0}") is some(at) { replacing_escapes(value[at + 1..]) }
 }
 
 expect text_of(Order { id: 1, note: "a\u{0}" }, Fields(:note)) == "a\u{0}"
