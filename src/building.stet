@@ -17,7 +17,8 @@ pub data SetBack { fields: Fields }
 
 pub SetBack is Shown {
   fn text(self) -> LogLine {
-    "the build on {system.unquoted_line(@fields.text())} was set back during its check: run it again"
+    name = system.unquoted_line(@fields.text())
+    "the build on {name} was set back during its check: run it again"
   }
 }
 
