@@ -1,7 +1,8 @@
 # Notes
 
 ## Open questions about the spec
-None.
+- Does an older `depot` have to go on using a store after a drop? The ticket doesn't say. Its
+  running `build` would bring the index back, against rule 13, so the first drop shuts it out.
 
 ## Rules that must always hold
 1. An edit that was acknowledged is never lost, whenever the process is killed or the power fails.
@@ -18,6 +19,9 @@ None.
 11. Rules 2 to 6 hold for an index on several fields too, and its values never run together.
 12. Once an index on several fields has been started, no version that wouldn't keep it up to date
     can edit the store.
+13. Once a drop has been acknowledged, the index stays gone until someone starts a new build of it,
+    whenever the process is killed or the power fails.
+14. A drop changes no order and no other index.
 
 ## Other rules
 - An order's number is a whole number from 1 to 2^63 - 1. It can be used again after a delete.
@@ -43,8 +47,14 @@ None.
   eight flat-out `apply`s one can wait several seconds, and a short `--wait` can run out.
 - Each step of a build takes one turn like any other writer's, so busy editors slow a build down.
 - `init` on an existing store, and `build` on a ready index, succeed and change no data.
-- An index can't be dropped. Every command loads a summary of each, which grows with the length of
-  its values. With an index on 100,000 notes of 2 KB, even `get` takes 0.15 s and 220 MB.
+- Every command loads a summary of each index, which grows with the length of its values. With an
+  index on 100,000 notes of 2 KB, even `get` takes 0.15 s and 220 MB. A dropped index costs that
+  until its disk space comes back.
+- A `build` counts as running from when it has read the store, which is before its first turn, until
+  it reads what to print. It reports each of its indexes that was dropped in that time, even one
+  that it had finished, or that someone has begun again. It takes no step of that new build.
+- Restoring a backup from before a drop brings the index back. A `build` of it that began after the
+  drop, and is still running, reports it as dropped.
 - Nothing restarts a build that was killed or gave up: the user runs `build` again. Until then the
   index isn't used, and edits behind an unfinished scan keep going into its side log.
 - `--batch-size` and `--steps` apply to one run, and aren't saved with the build.
@@ -57,8 +67,8 @@ None.
   at an index entry that the table doesn't bear out, having printed only the orders before it by
   number, and no count.
 - A store that an earlier version wrote stays readable, with its indexes and unfinished builds. That
-  version can go on using it until an index on several fields is started. After that it can't even
-  read it, and reports `head` as damaged.
+  version can go on using it until an index is dropped, or one on several fields is started if it
+  doesn't know of those. After that it can't even read it, and reports `head` as damaged.
 - A command keeps to the folder that it opened. If that's moved or replaced meanwhile, a change that
   has begun is saved there, and the next one stops the command with exit code 3.
 - A running `apply` doesn't notice if its segments are deleted, and goes on acknowledging edits. The
