@@ -5,7 +5,9 @@ pub data Key { space: Size, text: Text = "", number: Int = 0 }
 
 pub Key is Ordered
 
-pub const least_key = Key { space: 0, number: Int.min_value() }
+pub fn start_of(space: Size) -> Key { Key { space, number: Int.min_value() } }
+
+pub const least_key = start_of(0)
 
 // A `value` of none records that the key was removed, and hides any older value of it.
 pub data Entry { key: Key, value: List<u8>? }

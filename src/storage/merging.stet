@@ -1,19 +1,24 @@
 // Reads the recent entries and several segments as one sorted sequence.
-import ./entries { Entry, Key }
+import ./entries { Entry, Key, start_of }
 import ./segments { Segment }
 
 // `pending` is what has been read and not yet used, with the least key last.
 type Source { pending: List<Entry>, segment: read Segment?, next_block: Size = 0 }
 
-// The sources run from the newest to the oldest.
-pub type Merge { sources: List<Source> }
+// The sources run from the newest to the oldest, so the first has the recent entries.
+pub type Merge { sources: List<Source>, cleared: [Size] }
 
-// Starts at the key `first`.
-pub fn Merge.new(take recent: List<Entry>, oldest_first: [Segment], first: Key) -> Merge {
-  from oldest_first
+// Starts at the key `first`, and leaves out what the segments have in the spaces `cleared`.
+pub fn Merge.new(
+  take recent: List<Entry>,
+  oldest_first: [Segment],
+  cleared: [Size],
+  first: Key,
+) -> Merge {
+  from oldest_first, cleared
 
   recent.reverse()
-  var merge = Merge { sources: [Source { pending: recent, segment: none }] }
+  var merge = Merge { sources: [Source { pending: recent, segment: none }], cleared }
   for segment in reverse oldest_first { merge.sources.push(Source { pending: [], segment }) }
   merge.skip_to(first)
   merge
@@ -21,13 +26,15 @@ pub fn Merge.new(take recent: List<Entry>, oldest_first: [Segment], first: Key) 
 
 // Drops the entries before `key`, without reading the blocks in between.
 pub fn Merge.skip_to(edit self, key: Key) {
-  for edit source in @sources {
-    source.drop_before(key)
-    if source.pending.is_empty() and source.segment is some(segment) {
-      source.next_block = max(source.next_block, segment.block_for(key))
-      source.refill()
-      source.drop_before(key)
-    }
+  for edit source in @sources { source.skip_to(key) }
+}
+
+fn Source.skip_to(edit self, key: Key) {
+  @drop_before(key)
+  if @pending.is_empty() and @segment is some(segment) {
+    @next_block = max(@next_block, segment.block_for(key))
+    @refill()
+    @drop_before(key)
   }
 }
 
@@ -43,11 +50,20 @@ fn Source.refill(edit self) {
   }
 }
 
+// Refills the source until its next entry is outside the spaces `cleared`, or it has none left.
+fn Source.refill_past(edit self, cleared: [Size]) {
+  @refill()
+  while @next_key()?.space is some(space) and cleared.has(space) {
+    @skip_to(start_of(space + 1))
+    @refill()
+  }
+}
+
 fn Source.next_key(self) -> read Key? { (try @pending.last()).key }
 
 // Returns the newest entry for the next key, which may be a removal.
 pub fn Merge.next(edit self) -> Entry? {
-  for edit source in @sources { source.refill() }
+  for edit source in @sources[1..] { source.refill_past(@cleared) }
   position = try @newest_with_least_key()
   entry = try @sources[position].pending.pop()
   for edit older in @sources[position + 1..] {

@@ -9,12 +9,14 @@ import ./store
 // What a view's segments hold between them.
 pub type Older = Map<Key, List<u8>>
 
-// What a view holds. `recent` is the view's own, so it has a transaction's writes.
-pub spec data Contents { recent: SortedMap<Key, List<u8>?>, older: Older }
+// What a view holds. `recent` and `cleared` are the view's own, so they have a transaction's
+// writes.
+pub spec data Contents { recent: SortedMap<Key, List<u8>?>, cleared: List<Size>, older: Older }
 
 pub spec fn Contents.get(self, key: Key) -> List<u8>? {
   opaque
-  if @recent.get(key) is some(value) { value } else { @older.get(key) }
+  if @recent.get(key) is some(value) { return value }
+  if @cleared.has(key.space) { none } else { @older.get(key) }
 }
 
 // Whether `now` is `was` with one key set or removed.
@@ -41,7 +43,7 @@ pub spec fn Contents.has_next(self, ahead: Ahead, found: (Key, List<u8>)?) -> Bo
 // Whether every read so far has given what the plain map would.
 pub spec fn reads_agree(older: Older) -> Bool {
   (every store.View.get(view, key) returned value { value == view.contents(older).get(key) })
-    and every store.next_present(_, _, recent, ahead) returned found {
-      Contents { recent, older }.has_next(ahead, found)
+    and every store.next_present(_, _, recent, cleared, ahead) returned found {
+      Contents { recent, cleared, older }.has_next(ahead, found)
     }
 }

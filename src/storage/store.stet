@@ -45,10 +45,13 @@ pub Busy is Shown {
   fn text(self) -> LogLine { "the store in {@folder} is busy: gave up waiting for a turn" }
 }
 
-// The oldest segment comes first.
+// The oldest segment comes first. Whatever the segments have in the spaces `cleared` no longer
+// counts, and `times_cleared` says how often each space has ever been cleared.
 data Head {
   segments: List<segments.Reference> = [],
   recent: List<Entry> = [],
+  cleared: List<Size> = [],
+  times_cleared: Map<Size, Size> = Map(),
   bars_old_versions: Bool = false,
 }
 
@@ -61,16 +64,26 @@ Head is Bytes {
 
 const bar: [u8] = [0xff]
 
+// A head is saved as this until a space has been cleared, and is read as a `Head` all the same.
+// From then on it has fields that the versions which would ignore a clearing can't read.
+data ShortHead { segments: [segments.Reference], recent: [Entry] }
+
+ShortHead is Bytes
+
 // The store as it was at one moment. Other processes' later changes don't show in it.
 pub type View {
   folder: io.Folder,
   segments: List<Segment>,
   recent: SortedMap<Key, List<u8>?>,
+  cleared: List<Size> = [],
+  times_cleared: Map<Size, Size> = Map(),
   pub readonly bars_old_versions: Bool = false,
 }
   claim @recent.is_valid()
 
-pub spec fn View.contents(self, older: Older) -> Contents { Contents { recent: @recent, older } }
+pub spec fn View.contents(self, older: Older) -> Contents {
+  Contents { recent: @recent, cleared: @cleared, older }
+}
 
 // Makes an empty store, unless the folder has one already. It fails if that one has lost a file.
 pub fn create(path: Path, wait: Duration = usual_wait) {
@@ -121,6 +134,8 @@ fn View.refresh(edit self) {
   }
 
   @bars_old_versions = head.bars_old_versions
+  @cleared = head.cleared
+  @times_cleared = head.times_cleared
   @recent.clear()
   for entry in take head.recent { _ = @recent.put(entry.key, entry.value) }
 }
@@ -153,7 +168,12 @@ fn read_head(folder: io.Folder) -> Head {
 }
 
 fn save_head(folder: io.Folder, head: Head) {
-  encoded = bytes.encode(head)
+  encoded = if head.times_cleared.is_empty() {
+    bytes.encode(ShortHead { segments: head.segments, recent: head.recent })
+  } else {
+    bytes.encode(head)
+  }
+
   folder.save("head", seal(if head.bars_old_versions { concat([bar, encoded]) } else { encoded }))
 }
 
@@ -166,6 +186,7 @@ fn make_like_head(folder: io.Folder, name: Str) {
 
 pub fn View.get(self, key: Key) -> List<u8>? {
   if @recent.get(key) is some(value) { return value }
+  if @cleared.has(key.space) { return none }
   for segment in reverse @segments {
     if segment.get(key) is some(entry) { return entry.value }
   }
@@ -173,15 +194,21 @@ pub fn View.get(self, key: Key) -> List<u8>? {
   none
 }
 
+// Returns how often the space has been cleared since the store was made.
+pub fn View.count_clearings(self, space: Size) -> Size { @times_cleared.get(space) else 0 }
+
 // Reads a range of keys in order, a block at a time.
 pub type Cursor {
   merge: Merge,
   until: Key,
   recent: ProofOnly<SortedMap<Key, List<u8>?>>,
+  cleared: ProofOnly<List<Size>>,
   pub readonly ahead: ProofOnly<Ahead>,
 }
 
-pub spec fn Cursor.contents(self, older: Older) -> Contents { Contents { recent: @recent, older } }
+pub spec fn Cursor.contents(self, older: Older) -> Contents {
+  Contents { recent: @recent, cleared: @cleared, older }
+}
 
 // Returns a cursor for the keys from `first` up to, but not including, `until`.
 pub fn View.range(self, first: Key, take until: Key) -> Cursor {
@@ -195,7 +222,8 @@ pub fn View.range(self, first: Key, take until: Key) -> Cursor {
   Cursor {
     ahead: proof_only(Ahead { first, until }),
     recent: proof_only(@recent),
-    merge: Merge(recent, @segments, first),
+    cleared: proof_only(@cleared),
+    merge: Merge(recent, @segments, @cleared, first),
     until,
   }
 }
@@ -225,16 +253,17 @@ pub fn Cursor.next(edit self) -> (Key, List<u8>)? {
     if succeeds and reads_agree(older) { @contents(older).has_next(old @ahead, result) }
   }
 
-  found = try next_present(edit @merge, @until, @recent, @ahead)
+  found = try next_present(edit @merge, @until, @recent, @cleared, @ahead)
   @ahead = proof_only(Ahead { ..@ahead, last: found.0 })
   found
 }
 
-// The last two parameters are for `reads_agree`, which says what this has to return.
+// The last three parameters are for `reads_agree`, which says what this has to return.
 fn next_present(
   edit merge: Merge,
   until: Key,
   _recent: ProofOnly<SortedMap<Key, List<u8>?>>,
+  _cleared: ProofOnly<List<Size>>,
   _ahead: ProofOnly<Ahead>,
 ) -> (Key, List<u8>)? {
   loop {
@@ -263,6 +292,15 @@ pub fn Transaction.remove(edit self, take key: Key) {
   }
 
   _ = @view.recent.put(key, none)
+}
+
+// Removes every key in the space, in a time that doesn't depend on how many the segments have. They
+// leave the disk with the next segment that's written. From this change on, the versions that came
+// before this function can't use the store.
+pub fn Transaction.clear(edit self, space: Size) {
+  @view.recent.retain((key, _) => key.space != space)
+  @view.cleared.push_unique(space)
+  @view.times_cleared[space] = @view.count_clearings(space) + 1
 }
 
 // From this change on, the versions that came before this function can't use the store. That goes
@@ -306,8 +344,12 @@ pub fn Writer.change<T: Owned, E>(edit self, work: fn(edit Transaction) -> T fai
   check_still_at(@path, @transaction.view.folder)
   @transaction.view.refresh()
   mark_as_store(@transaction.view.folder)  // An earlier version or a killed init leaves no marker.
+  cleared_before = @transaction.view.cleared.size
   outcome = work(edit @transaction)
-  @transaction.view.commit(@path, @head_bytes)
+
+  // A clearing has to be quick, so it leaves the next segment to a later change.
+  has_cleared = @transaction.view.cleared.size > cleared_before
+  @transaction.view.commit(@path, if has_cleared { Int.max_value() } else { @head_bytes })
   outcome
 }
 
@@ -317,17 +359,22 @@ fn check_still_at(path: Path, folder: io.Folder) {
   fail Moved { folder: folder.name }
 }
 
-fn View.commit(self, path: Path, head_bytes: Size) {
+fn View.commit(self, path: Path, head_bytes: Int) {
   // No segment is removed until a head that doesn't need it is durable.
   claim before remove_unused_files(_, _, head) { last save_head(_, head) returned _ }
 
   recent = @recent.iter().map((key, value) => Entry { key, value })
-  bars_old_versions = @bars_old_versions
+  lasting = Head { times_cleared: @times_cleared, bars_old_versions: @bars_old_versions }
   if saved_size(recent) <= head_bytes {
-    return save_head(@folder, Head { segments: references(@segments), recent, bars_old_versions })
+    return save_head(@folder, Head {
+      ..lasting,
+      segments: references(@segments),
+      recent,
+      cleared: @cleared,
+    })
   }
 
-  head = Head { segments: @spill(recent), bars_old_versions }
+  head = Head { ..lasting, segments: @spill(recent) }
   save_head(@folder, head)
 
   // The change is durable by now, so it hasn't failed. The next spill tries these again.
@@ -343,9 +390,9 @@ fn references(listed: [Segment]) -> List<segments.Reference> {
 }
 
 // Merges the recent entries and the newest few segments into a new one. Returns the segments that
-// the next head has to list.
+// the next head has to list. After a clearing it merges them all, so none has a cleared entry left.
 fn View.spill(self, take recent: List<Entry>) -> List<segments.Reference> {
-  kept = count_to_keep(@segments, saved_size(recent))
+  kept = if @cleared.is_empty() { count_to_keep(@segments, saved_size(recent)) } else { 0 }
 
   // Numbers only rise, so this never replaces a file that a head has listed.
   number = (@segments.last()?.reference.number else 0) + 1
@@ -353,7 +400,7 @@ fn View.spill(self, take recent: List<Entry>) -> List<segments.Reference> {
   @folder.remove(name, durable: false)  // A killed writer may have left one.
   make_like_head(@folder, name)
 
-  var merge = Merge(recent, @segments[kept..], entries.least_key)
+  var merge = Merge(recent, @segments[kept..], @cleared, entries.least_key)
   written = segments.write(
     @folder,
     number,

@@ -174,7 +174,14 @@ const varied_keys: List<Key> = [
 // A use of a cursor, which skips to a key or else takes the next.
 data Read { skip_to: Number? }
 
-data Turn { writes: List<Write>, first: Number, until: Number, reads: List<Read> }
+// A turn clears the space of each key in `clears`, after the write at the same position.
+data Turn {
+  writes: List<Write>,
+  clears: List<Number?>,
+  first: Number,
+  until: Number,
+  reads: List<Read>,
+}
 
 // `model` has the value for each of `varied_keys`.
 fn expect_reads(view: View, model: [List<u8>?], turn: Turn) {
@@ -205,18 +212,27 @@ fn expect_reads(view: View, model: [List<u8>?], turn: Turn) {
 test "lookups and cursors agree with a plain list, during a change and after it" (
   turns: List<Turn>,
 ) {
+  can_clear = each(false, true)  // Segments only pile up while nothing is cleared.
   create("d")
   var writer = open_writer("d", head_bytes: 40), model = List<List<u8>?>()
   model.grow_to(varied_keys.size, none)
   for turn in turns {
     writer.change((edit transaction) => {
-      for write in turn.writes {
+      for at, write in turn.writes {
         model[write.number] = write.byte.map(
           byte => List.filled(if write.is_long { 5000 } else { Int(byte % 3) }, byte)
         )
         match model[write.number] {
           some(value) => transaction.put(varied_keys[write.number], value)
           none => transaction.remove(varied_keys[write.number])
+        }
+
+        if can_clear and turn.clears.get(at) is some(some(number)) {
+          space = varied_keys[number].space
+          transaction.clear(space)
+          for position, varied in varied_keys {
+            if varied.space == space { model[position] = none }
+          }
         }
       }
 
@@ -366,4 +382,99 @@ test "old versions can use a store until a change bars them, and never after" {
   running.change((edit transaction) => transaction.put(key(2), [2]))
   create("d")
   expect not admits_old_versions("d") and read_range(open("d"), 0, 9) == [(1, [1]), (2, [2])]
+}
+
+// Makes a store whose one segment has 300 keys in each of the spaces 1 to 4, over many blocks.
+fn four_spaces() -> Writer {
+  create("d")
+  var writer = open_writer("d", head_bytes: 100)
+  writer.change(
+    (edit transaction) => for space in 1..=4 {
+      for number in 0..300 {
+        transaction.put(Key { space, number }, List.filled(100, u8(0)))
+      }
+    }
+  )
+
+  writer
+}
+
+// Returns how many keys a cursor finds in each of the spaces 1 to 4.
+fn space_sizes() -> List<Int> {
+  view = open("d")
+  var sizes: List<Int> = [0, 0, 0, 0], cursor = view.range(entries.least_key, Key { space: 5 })
+  while cursor.next() is some((found, _)) { sizes[found.space - 1] += 1 }
+  sizes
+}
+
+fn segment_bytes() -> Int { segment_names().sum(name => io.read("d/{name}").size) }
+
+test "a clearing writes no segment, and the next segment frees what was cleared" {
+  var writer = four_spaces()
+  before = segment_bytes()
+  earlier = open("d")
+  writer.change((edit transaction) => {
+    for space in [2, 3] { transaction.clear(space) }
+    transaction.put(Key { space: 2, number: 7 }, List.filled(200, u8(1)))
+  })
+
+  create("d")
+  expect segment_names() == ["000001.segment"] and space_sizes() == [300, 1, 0, 300]
+
+  writer.change((edit transaction) => transaction.remove(key(0)))
+  expect segment_names() == ["000002.segment"] and space_sizes() == [299, 1, 0, 300]
+  expect segment_bytes() < before * 51 / 100 and earlier.get(Key { space: 3 }) is not none
+
+  // Only that one segment has to take in all the others.
+  writer.change((edit transaction) => transaction.put(Key { space: 3 }, List.filled(200, u8(1))))
+  expect segment_names().size == 2 and space_sizes() == [299, 1, 1, 300]
+}
+
+test "reads pass over a cleared space, and don't go through it" {
+  var writer = four_spaces()
+  var saved = io.read("d/000001.segment")
+  saved[saved.size * 3 / 8] ^= 1
+  io.save("d/000001.segment", saved)
+  expect space_sizes() fails Damaged { .. }
+
+  writer.change((edit transaction) => transaction.clear(2))
+  expect space_sizes() == [300, 0, 300, 300]
+}
+
+test "each clearing that's saved is counted for good, and one that fails changes nothing" {
+  var writer = four_spaces()
+  expect writer.change((edit transaction) => {
+    transaction.clear(1)
+    if transaction.view.get(key(1)) is none { fail Abandoned {} }
+  }) fails Abandoned {}
+
+  for times in 1..=3 {
+    writer.change((edit transaction) => transaction.clear(2))
+    writer.change((edit transaction) => transaction.put(key(0), List.filled(40 * times, u8(1))))
+    expect [1, 2].map(space => open("d").count_clearings(space)) == [0, times]
+  }
+
+  expect space_sizes() == [300, 0, 300, 300]
+}
+
+// Whether the last version before `clear` would get past its read of the head. It knew of `bar`.
+pub fn admits_version_before_clear(folder: Path) -> Bool {
+  sealed = io.read("{folder}/head")
+  saved = unseal(sealed) else panic("this version saved it")
+  bytes.try_decode<OldHead>(saved.strip_prefix(bar) else saved) is not none
+}
+
+test "versions that would ignore a clearing can use a store until the first, and never after" {
+  var writer = four_spaces()
+  if each(false, true) {
+    writer.change((edit transaction) => transaction.bar_old_versions())
+  }
+
+  expect admits_version_before_clear("d")
+
+  writer.change((edit transaction) => transaction.clear(2))
+  expect not admits_version_before_clear("d") and not admits_old_versions("d")
+  writer.change((edit transaction) => transaction.put(key(0), List.filled(200, u8(1))))
+  create("d")
+  expect not admits_version_before_clear("d") and not admits_old_versions("d")
 }
