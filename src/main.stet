@@ -10,6 +10,7 @@ import ./building
 import ./checking { Mismatch }
 import ./conditions { Condition }
 import ./counting { Tally }
+import ./dropping { NoIndex }
 import ./edit_stream { InvalidLine }
 import ./editing
 import ./fields { Fields }
@@ -24,14 +25,20 @@ claim before records.set_progress(_, fields, progress) {
   progress is not :ready or last checking.matches_table(_, fields) returned true
 }
 
-// Only these three write records, and each claims to keep invariant.stet's `is_in_step`.
+// Only these four write records, and each claims to keep invariant.stet's `is_in_step`.
 claim never uses store.Transaction.put except [
   editing.apply_all,
   building.run_batch,
   building.mark_ready,
 ]
 
-claim never uses store.Transaction.remove except [editing.apply_all, building.run_batch]
+claim never uses store.Transaction.remove except [
+  editing.apply_all,
+  building.run_batch,
+  dropping.remove_if_present,
+]
+
+claim never uses store.Transaction.clear except [dropping.remove_if_present]
 
 // Every acknowledgment is made by `save_and_acknowledge`, so its claim covers them all.
 claim never uses acknowledge except [save_and_acknowledge]
@@ -52,6 +59,7 @@ type Command =
   | find(field: Field, value: Text, Find)  // print the orders that have a value in a field
   | search(condition: List<Text>, Search)  // print the orders that meet each FIELD=, != or ^=VALUE
   | build(fields: Fields?, Build, Turns)  // build an index, or resume every unfinished build
+  | drop(fields: Fields, Turns)  // remove an index, whether it's ready or unfinished
   | status  // print how far each index has got
   | verify  // read the table, and compare each ready index with it
 
@@ -95,6 +103,7 @@ fn run(folder: Path, command: Command) {
     :find(field, value, options) => find(folder, field, arguments.value(field, value), options)
     :search(given, options) => search(folder, given.map(arguments.condition), options)
     :build(fields, options, turns) => build(folder, fields, options, turns)
+    :drop(fields, turns) => drop(folder, fields, turns)
     :status => print_status(store.open(folder))
     :verify => verify(store.open(folder))
   }
@@ -213,6 +222,12 @@ fn build(folder: Path, named: Fields?, options: Build, turns: Turns) {
   }
 }
 
+fn drop(folder: Path, fields: Fields, turns: Turns) {
+  var writer = store.open_writer(folder, turns.limit())
+  dropping.drop(edit writer, fields)
+  Console.print("{fields}: dropped")
+}
+
 fn print_status(view: View) {
   for index in records.indexes(view) { print_index(view, index) }
 }
@@ -251,7 +266,7 @@ fn main() -> u8 {
   // `with_stdout` fails if any of the prints inside it was lost.
   io.with_stdout(_ => run(options.folder.path(), options.command)) catch e {
     exit_code: u8 = match e {
-      Refusal(_) | RefusedLine(_) => 1
+      Refusal(_) | RefusedLine(_) | NoIndex(_) => 1
       InvalidLine(_) | NotUtf8(_) | BadCondition(_) => 2
       else => 3
     }

@@ -1214,3 +1214,122 @@ test "the first indexes on several fields can still be read and resumed" with sc
     expect orders_in("d").map(order => order.tram) == ["204", "204\u{0}", "204"]
   })
 }
+
+test "a drop removes just the index that it names" with scenarios {
+  adds = [
+    `{"op":"add","id":1,"tram":"204","defect":"BRK-02","status":"open"}`,
+    `{"op":"add","id":2,"tram":"311","defect":"DOOR-1","status":"open"}`,
+    `{"op":"add","id":3,"tram":"204","defect":"PAN-03","status":"done"}`,
+  ]
+
+  with_store(() => {
+    expect depot("apply", adds.join("\n")) == "added 1\nadded 2\nadded 3\n"
+    expect depot("build tram") == "tram: ready\n"
+    paused = depot("build tram,status --batch-size 2 --steps 1")
+    expect paused == "tram,status: scanned up to order 2, 0 in the side log\n"
+
+    expect depot("drop tram --wait 5") == "tram: dropped\n" and depot("status") == paused
+    expect found("tram 204") == "[1, 3] from the table"
+    expect run_command("d drop status,tram") == failure(1, "there's no index on status,tram")
+    expect depot("build") == "tram,status: ready\n"
+    expect searched("tram=311") == (depot("get 2"), "index on tram,status")
+    expect depot("verify") == "table: 3 orders\ntram,status: matches the table\n"
+  })
+}
+
+test "a drop that's refused changes nothing" with scenarios {
+  with_half_built_index(() => {
+    before = data_files()
+    for name in ["tram", "status,defect"] {
+      expect run_command("d drop {name}") == failure(1, "there's no index on {name}")
+    }
+
+    for bad in ["", "''", "colour", "status,", "status,status", "status defect"] {
+      ended = run_command("d drop {bad}")
+      expect (ended.exit_code, ended.stdout) == (2, "")
+    }
+
+    expect data_files() == before and admits_old_versions()
+    expect run_command("e drop tram") == failure(3, "there's no store in e: make one with init")
+  })
+}
+
+test "an index that's dropped at any stage is gone, and can be built afresh" with scenarios {
+  steps = each(0..=5)
+  is_in_segment = each(false, true)
+  with_half_built_index(() => {
+    _ = depot("update 1 --defect B")
+    for _ in 0..steps { _ = depot("build --batch-size 2 --steps 1") }
+    if is_in_segment { _ = depot("apply", large_update(4, "A")) }
+    before = depot("list")
+
+    expect depot("drop defect") == "defect: dropped\n" and depot("list") == before
+    expect run_command("d drop defect") == failure(1, "there's no index on defect")
+    expect depot("build") == "" and depot("status") == "status: ready\n"
+    expect depot("verify") == "table: 4 orders\nstatus: matches the table\n"
+
+    // Whatever was left of the old index would be wrong after these.
+    for command in ["update 1 --defect C", "delete 2"] { _ = depot(command) }
+    expect found("defect A") == "[3, 4] from the table"
+    expect depot("build defect --batch-size 1 --steps 1")
+      == "defect: scanned up to order 1, 0 in the side log\n"
+    expect depot("build") == "defect: ready\n" and found("defect B") == "[] from the index"
+    expect found("defect C") == "[1] from the index"
+  })
+}
+
+test "a drop waits for its turn as any other writer does" with scenarios {
+  with_half_built_index(() => {
+    before = depot("status")
+    expect run_command("d drop status --wait 0").exit_code == 2
+    while_locked([("d/", 35.5s)], () => {
+      expect timed("drop status --wait 2") == (busy, 2) and timed("drop status") == (busy, 30)
+      expect depot("status") == before
+      expect timed("drop status") == (CommandResult { stdout: "status: dropped\n" }, 3)
+    })
+  })
+}
+
+test "whatever fails, a drop is made whole or not at all" with scenarios {
+  set_time_limit(120s)
+  name = each("status", "defect")
+  with_half_built_index(() => check_all_or_nothing("d drop {name}", reads: reads))
+}
+
+test "whatever fails, an index that was reported gone stays gone" with scenarios {
+  set_time_limit(120s)
+  with_half_built_index(() => {
+    before = orders_in("d")
+    ended = simulate(() => {
+      dropped = [run_command("d drop status"), run_command("d drop status")]
+      _ = run_command("d apply", input: large_update(4, "A"))
+      dropped
+    })
+
+    power_loss()
+    expect orders_in("d") == before
+    if ended.any(drop => drop.stdout != "" or drop.exit_code == 1) {
+      expect depot("status") == "defect: scanned up to order 2, 0 in the side log\n"
+    }
+
+    _ = depot("update 1 --status done")
+    expect depot("build status") == "status: ready\n" and depot("build") == "defect: ready\n"
+    expect found("status ''") == "[2, 3, 4] from the index"
+  })
+}
+
+test "the indexes that the first version wrote can be dropped" with scenarios {
+  origin = each(Origin.earlier_small, Origin.earlier_large)
+  scenarios.run(main, autostart: false, () => {
+    make_store(origin)
+    for field in Field.all {
+      others = depot("status").lines().filter(line => not line.starts_with(field.name)).join("\n")
+      expect depot("drop {field.name}") == "{field.name}: dropped\n"
+      expect depot("status").trim() == others
+    }
+
+    expect not main_host().run_function(() => store.admits_version_before_clear("d"))
+    for field in Field.all { _ = depot("build {field.name}") }
+    expect_golden_orders()
+  })
+}

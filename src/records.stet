@@ -139,7 +139,7 @@ pub fn orders_after(view: View, after: Position, limit: Int) -> List<(OrderId, O
 
 fn progress_key(fields: Fields) -> Key { Key { space: progress_space, number: fields.code() } }
 
-// Returns none if no build has been started for these fields.
+// Returns none if no build has been started for these fields, or it has been dropped.
 pub fn progress(view: View, fields: Fields) -> Progress? {
   claim every older: Older {
     if succeeds and reads_agree(older) { result == progress_in(view.contents(older), fields) }
@@ -359,6 +359,13 @@ pub fn write_effect(
   } else if was_logged {
     transaction.remove(side_log_key(fields, id))
   }
+}
+
+// Removes an index's progress, its entries and its side log.
+pub fn remove_index(edit transaction: Transaction, fields: Fields) {
+  transaction.remove(progress_key(fields))
+  transaction.clear(entry_space(fields))
+  transaction.clear(side_log_space(fields))
 }
 
 // The rest is for claims. These say what the store holds, in the depot's terms.
