@@ -22,6 +22,15 @@ pub SetBack is Shown {
   }
 }
 
+pub data Dropped { indexes: List<Fields> }
+
+pub Dropped is Shown {
+  fn text(self) -> LogLine {
+    names = @indexes.map(fields => fields.text()).join(" and ")
+    "{system.unquoted_line(names)}: dropped while this build ran"
+  }
+}
+
 // Returns the indexes whose builds have been started, and aren't ready.
 pub fn unfinished(view: View) -> List<Fields> {
   records.indexes(view).filter(index => index.progress is not :ready).map(index => index.fields)
@@ -29,22 +38,33 @@ pub fn unfinished(view: View) -> List<Fields> {
 
 // Takes the build's next step, or starts it if the fields have no index. Returns the new progress.
 // To keep up with edits, a run passes that to its next step as `previous`.
+//
+// `drops` is how often the index had been dropped when the run began. After any further drop this
+// fails with `Dropped`, even if someone has started the index again.
 pub fn step(
   edit writer: Writer,
   fields: Fields,
   size: BatchSize,
   previous: Progress? = none,
+  drops: Size = 0,
 ) -> Progress {
   view = writer.latest()
+  check_not_dropped(view, fields, drops)  // This saves a wait. The change has to look again.
   if records.progress(view, fields) is not some(:checking) {
-    return writer.change((edit transaction) => run_batch(edit transaction, fields, size, previous))
+    return writer.change(
+      (edit transaction) => run_batch(edit transaction, fields, size, previous, drops)
+    )
   }
 
   // Edits go on during the check. By now each one changes the index and the table together, so an
   // index that matches in this view still matches when it's declared ready.
   if not checking.matches_table(view, fields) { fail Mismatch { fields } }
-  writer.change((edit transaction) => mark_ready(edit transaction, fields))
+  writer.change((edit transaction) => mark_ready(edit transaction, fields, drops))
   :ready
+}
+
+fn check_not_dropped(view: View, fields: Fields, drops: Size) {
+  if records.times_dropped(view, fields) != drops { fail Dropped { indexes: [fields] } }
 }
 
 // Whether one index's build has been saved at `progress`, with nothing else changed or put out of
@@ -55,12 +75,14 @@ spec fn has_saved(was: Contents, now: Contents, fields: Fields, progress: Progre
     and if is_in_step(was) { is_in_step(now) }
 }
 
-fn mark_ready(edit transaction: Transaction, fields: Fields) {
+fn mark_ready(edit transaction: Transaction, fields: Fields, drops: Size) {
   claim every older: Older {
     if succeeds and reads_agree(older) {
       has_saved(old transaction.contents(older), transaction.contents(older), fields, :ready)
     }
   }
+
+  check_not_dropped(transaction.view, fields, drops)
 
   // Another builder may have got here first, or someone may have restored a backup.
   if records.progress(transaction.view, fields) is not some(:checking | :ready) {
@@ -75,6 +97,7 @@ fn run_batch(
   fields: Fields,
   size: BatchSize,
   previous: Progress?,
+  drops: Size,
 ) -> Progress {
   claim every older: Older {
     if succeeds and reads_agree(older) {
@@ -90,6 +113,7 @@ fn run_batch(
     }
   }
 
+  check_not_dropped(transaction.view, fields, drops)
   progress = records.progress(transaction.view, fields) else Progress.scanning(Scan {})
   limit = progress.batch_limit(size, previous)
   batch = match progress {

@@ -1,5 +1,6 @@
 import system { FakeDisk }
 import ./build_rules { Effect, Move }
+import ./dropping
 import ./editing
 import ./orders { Deletion, Edit, Order, Update }
 import ./storage/store
@@ -128,10 +129,25 @@ test "only an index that has been merged is marked ready, and any other is repor
   before = records.progress(store.open("d"), on_defect)
 
   writer.change((edit transaction) => {
-    if steps >= 3 { return mark_ready(edit transaction, on_defect) }
-    expect mark_ready(edit transaction, on_defect) fails SetBack { fields: on_defect }
+    if steps >= 3 { return mark_ready(edit transaction, on_defect, 0) }
+    expect mark_ready(edit transaction, on_defect, 0) fails SetBack { fields: on_defect }
   })
 
   after = records.progress(store.open("d"), on_defect)
   expect after == if steps >= 3 { some(:ready) } else { before }
+}
+
+test "a run from before a drop neither starts the index again nor touches its next build" {
+  steps = each(0..=4)
+  var writer = with_orders([1, 2])
+  while step(edit writer, on_defect, 2) is not :checking {}
+  dropping.drop(edit writer, on_defect)
+  for _ in 0..steps { _ = step(edit writer, on_defect, 2, drops: 1) }
+  before = records.progress(store.open("d"), on_defect)
+
+  expect step(edit writer, on_defect, 2, drops: 0) fails Dropped { .. }
+  expect writer.change(
+    (edit transaction) => mark_ready(edit transaction, on_defect, 0)
+  ) fails Dropped { .. }
+  expect records.progress(store.open("d"), on_defect) == before
 }

@@ -5,8 +5,8 @@ import cli
 import io
 import json
 import ./arguments { BadCondition, NotUtf8 }
-import ./build_rules { BatchSize }
-import ./building
+import ./build_rules { BatchSize, Progress }
+import ./building { Dropped }
 import ./checking { Mismatch }
 import ./conditions { Condition }
 import ./counting { Tally }
@@ -202,23 +202,29 @@ fn print_counts_by(view: View, wanted: [Condition], field: Field) -> Fields? {
 
 fn build(folder: Path, named: Fields?, options: Build, turns: Turns) {
   var writer = store.open_writer(folder, turns.limit())
-  builds: List<Fields> = if named is some(fields) {
-    [fields]
-  } else {
-    building.unfinished(writer.latest())
+  start = writer.last_seen()
+  builds: List<Fields> = if named is some(fields) { [fields] } else { building.unfinished(start) }
+  drops_at_start = Map.of(builds, fields => (fields, records.times_dropped(start, fields)))
+  for fields, drops in drops_at_start {
+    take_steps(edit writer, fields, drops, options) catch Dropped { .. } { continue }
   }
 
-  for fields in builds {
-    var progress = building.step(edit writer, fields, options.batch_size), steps = 1
-    while progress is not :ready and steps != options.steps {
-      progress = building.step(edit writer, fields, options.batch_size, progress)
-      steps += 1
-    }
-  }
-
+  // An index may also have been dropped after its last step.
   view = writer.latest()
+  dropped =
+    builds.filter(fields => drops_at_start.get(fields) != records.times_dropped(view, fields))
   for index in records.indexes(view) {
-    if builds.has(index.fields) { print_index(view, index) }
+    if builds.has(index.fields) and not dropped.has(index.fields) { print_index(view, index) }
+  }
+
+  if not dropped.is_empty() { fail Dropped { indexes: dropped } }
+}
+
+fn take_steps(edit writer: Writer, fields: Fields, drops: Size, options: Build) {
+  var progress: Progress? = none, steps = 0
+  while progress is not some(:ready) and steps != options.steps {
+    progress = building.step(edit writer, fields, options.batch_size, progress, drops)
+    steps += 1
   }
 }
 
@@ -266,7 +272,7 @@ fn main() -> u8 {
   // `with_stdout` fails if any of the prints inside it was lost.
   io.with_stdout(_ => run(options.folder.path(), options.command)) catch e {
     exit_code: u8 = match e {
-      Refusal(_) | RefusedLine(_) | NoIndex(_) => 1
+      Refusal(_) | RefusedLine(_) | NoIndex(_) | Dropped(_) => 1
       InvalidLine(_) | NotUtf8(_) | BadCondition(_) => 2
       else => 3
     }

@@ -1333,3 +1333,108 @@ test "the indexes that the first version wrote can be dropped" with scenarios {
     expect_golden_orders()
   })
 }
+
+fn was_dropped(names: Str) -> CommandResult { failure(1, "{names}: dropped while this build ran") }
+
+// Runs a command, and calls `meanwhile` while that waits for its first turn. The lock file that
+// holds it up has been removed by then, so other writers get past. Returns how the command ended,
+// and what `status` printed before it went on.
+fn overtaken(arguments: Str, meanwhile: fn()) -> (CommandResult, Text) {
+  (_, ended, status) = tasks.all(
+    () => main_host().run_function(() => {
+      _held = io.lock("d/queue.lock")
+      _ = tasks.sleep(5s)
+    }),
+    () => {
+      _ = tasks.sleep(1s)
+      run_command("d {arguments}")
+    },
+    () => {
+      _ = tasks.sleep(2s)
+      remove_file("queue.lock")
+      meanwhile()
+      depot("status")
+    },
+  )
+
+  (ended, status)
+}
+
+test "a running build goes on with the others, and then names each index that was dropped"
+    with scenarios {
+  with_store(() => {
+    add_orders(["A", "B"])
+    for name in ["tram", "tram,status", "defect", "note"] { _ = depot("build {name} --steps 1") }
+    (ended, _) = overtaken("build", () => {
+      for name in ["defect", "tram"] { _ = depot("drop {name}") }
+    })
+
+    expect ended == CommandResult {
+      ..was_dropped("tram and defect"),
+      stdout: "tram,status: ready\nnote: ready\n",
+    }
+
+    expect depot("status") == ended.stdout
+  })
+}
+
+test "a running build reports a drop, though the index has been started again" with scenarios {
+  steps = each(1..=3)
+  new_steps = each(1..=3)
+  with_store(() => {
+    add_orders(["A", "B"])
+    _ = depot("build defect --steps {steps}")
+    (ended, again) = overtaken("build defect", () => {
+      _ = depot("drop defect")
+      _ = depot("build defect --steps {new_steps}")
+    })
+
+    expect ended == was_dropped("defect") and depot("status") == again
+  })
+}
+
+test "wherever a build has got to when its index is dropped, it doesn't bring it back"
+    with scenarios {
+  set_time_limit(120s)
+  with_store(() => {
+    add_orders(["A"])
+    for name in ["defect", "note"] { _ = depot("build {name} --steps 1") }
+    operation = each(1..=200)
+    (ended, interruption) = sim.pause_at_file_operation(
+      operation,
+      5s,
+      () => run_command("d build"),
+      _ => depot("drop defect"),
+    )
+
+    if operation == 200 { expect interruption is none }  // So no operation was left out.
+    if interruption is none { return }
+    expect depot("status") == "note: ready\n"
+
+    // The drop may also come before the build's first read, or after its last.
+    expect ended == CommandResult { ..was_dropped("defect"), stdout: "note: ready\n" }
+      or (operation < 10 and ended == CommandResult { stdout: "note: ready\n" })
+      or ended == CommandResult { stdout: "defect: ready\nnote: ready\n" }
+  })
+}
+
+test "whatever fails while builders, editors and drops race, an acknowledged drop holds"
+    with scenarios {
+  set_time_limit(120s)
+  with_half_built_index(() => {
+    update = "update 1 --defect C --status done"
+    commands = ["build --batch-size 1", "build", "drop defect", "drop defect", update]
+    ended = simulate(() => tasks.map_index(commands.size, at => run_command("d {commands[at]}")))
+    power_loss()
+
+    drops = ended[2..4].count(drop => drop.stdout != "")
+    expect drops <= 1 and (drops == 0 or depot("status") == "status: ready\n")
+    table = orders_in("d")
+    expect table.map(order => order.id) == [1, 2, 3, 4]
+    if ended[4].stdout != "" { expect table[0].defect == "C" }
+
+    expect depot("build defect") == "defect: ready\n"
+    ids = table.filter(order => order.defect == "A").map(order => order.id)
+    expect found("defect A") == "{ids} from the index"
+  })
+}

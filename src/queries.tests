@@ -1,6 +1,7 @@
 import system { FakeDisk }
 import ./build_rules { Effect }
 import ./building
+import ./dropping
 import ./editing
 import ./orders { Deletion, Edit, OrderId, Update }
 import ./storage/store
@@ -41,6 +42,20 @@ fn edit_for(change: Change, exists: Bool) -> Edit? {
   })
 }
 
+fn make_changes(edit editor: store.Writer, edit model: Map<Int, (Word, Word)>, changes: [Change]) {
+  var edits = List<Edit>()
+  for change in changes {
+    edits.push(edit_for(change, model.has(change.id)) else continue)
+    if change.values is some(values) {
+      model[change.id] = values
+    } else {
+      model.swap_remove(change.id)
+    }
+  }
+
+  expect editing.save(edit editor, edits).saved == edits.size
+}
+
 fn expect_answers(model: Map<Int, (Word, Word)>, ready: Set<Field>) {
   view = store.open("d")
   for field in [Field.defect, :status] {
@@ -65,17 +80,7 @@ test "queries match a plain table at every point of two builds" (
   var builder = store.open_writer("d", head_bytes: 150)
   filling = [1, 2, 4, 5].map(id => Change { id: SmallId(id), values: first })
   for round in [Round { changes: filling, builds_status: false, size: 1 }] + rounds {
-    var edits = List<Edit>()
-    for change in round.changes {
-      edits.push(edit_for(change, model.has(change.id)) else continue)
-      if change.values is some(values) {
-        model[change.id] = values
-      } else {
-        model.swap_remove(change.id)
-      }
-    }
-
-    expect editing.save(edit editor, edits).saved == edits.size
+    make_changes(edit editor, edit model, round.changes)
     field: Field = if round.builds_status { :status } else { :defect }
     if building.step(edit builder, Fields(field), round.size) is :ready { ready.add(field) }
     expect_answers(model, ready)
@@ -87,6 +92,46 @@ test "queries match a plain table at every point of two builds" (
   }
 
   expect_answers(model, ready)
+}
+
+// What a round does to its index, after its edits.
+table Action | steps: Int {
+  drop       | 0
+  step       | 1
+  finish     | 20
+}
+
+test "queries match a plain table while two indexes are built, dropped and built again" (
+  rounds: List<(Round, Action)>,
+) {
+  store.create("d")
+  var model = Map<Int, (Word, Word)>(), ready = Set<Field>(), started = Set<Field>()
+  var drops = Map<Field, Int>()
+  var writer = store.open_writer("d", head_bytes: 200)
+  for (round, action) in rounds {
+    make_changes(edit writer, edit model, round.changes)
+    field: Field = if round.builds_status { :status } else { :defect }
+    if action is not :drop {
+      started.add(field)
+      dropped = drops.get(field) else 0
+      for _ in 0..action.steps {
+        if building.step(edit writer, Fields(field), round.size, drops: dropped) is :ready {
+          ready.add(field)
+          break
+        }
+      }
+    } else if started.has(field) {
+      dropping.drop(edit writer, Fields(field))
+      drops.increment(field)
+      started.swap_remove(field)
+      ready.swap_remove(field)
+    } else {
+      expect dropping.drop(edit writer, Fields(field)) fails dropping.NoIndex { .. }
+    }
+
+    expect Set.of(records.indexes(store.open("d")).map(index => index.fields.first)) == started
+    expect_answers(model, ready)
+  }
 }
 
 // Lists an order in an index and leaves the table alone, as only a bug could.

@@ -368,6 +368,11 @@ pub fn remove_index(edit transaction: Transaction, fields: Fields) {
   transaction.clear(side_log_space(fields))
 }
 
+// Returns how often an index on these fields has been dropped.
+pub fn times_dropped(view: View, fields: Fields) -> Size {
+  view.count_clearings(entry_space(fields))
+}
+
 // The rest is for claims. These say what the store holds, in the depot's terms.
 spec fn record_in<T: Bytes<bytes.Anywhere> + Owned>(contents: Contents, key: Key) -> T? {
   bytes.try_decode<T>(try contents.get(key))

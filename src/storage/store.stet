@@ -327,6 +327,9 @@ pub fn open_writer(
   Writer { path, transaction: Transaction { view: view_of(folder) }, wait, head_bytes }
 }
 
+// Returns the store as this writer last saw it, without reading it again.
+pub fn Writer.last_seen(self) -> read View { @transaction.view }
+
 // Returns the store as it is now, without holding up other writers.
 pub fn Writer.latest(edit self) -> edit View fails Damaged | NoStore | io.Error {
   @transaction.view.refresh()
