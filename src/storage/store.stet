@@ -347,11 +347,11 @@ pub fn Writer.change<T: Owned, E>(edit self, work: fn(edit Transaction) -> T fai
   check_still_at(@path, @transaction.view.folder)
   @transaction.view.refresh()
   mark_as_store(@transaction.view.folder)  // An earlier version or a killed init leaves no marker.
-  cleared_before = @transaction.view.cleared.size
+  cleared_before = @transaction.view.times_cleared
   outcome = work(edit @transaction)
 
   // A clearing has to be quick, so it leaves the next segment to a later change.
-  has_cleared = @transaction.view.cleared.size > cleared_before
+  has_cleared = @transaction.view.times_cleared != cleared_before
   @transaction.view.commit(@path, if has_cleared { Int.max_value() } else { @head_bytes })
   outcome
 }

@@ -418,6 +418,7 @@ test "a clearing writes no segment, and the next segment frees what was cleared"
     transaction.put(Key { space: 2, number: 7 }, List.filled(200, u8(1)))
   })
 
+  writer.change((edit transaction) => transaction.clear(3))  // Nor does a second one.
   create("d")
   expect segment_names() == ["000001.segment"] and space_sizes() == [300, 1, 0, 300]
 
