@@ -82,6 +82,11 @@ fn mark_ready(edit transaction: Transaction, fields: Fields, drops: Size) {
     }
   }
 
+  // A check from before a drop never makes an index ready.
+  claim if records.times_dropped(old transaction.view, fields) != drops {
+    fails and identical(transaction, old transaction)
+  }
+
   check_not_dropped(transaction.view, fields, drops)
 
   // Another builder may have got here first, or someone may have restored a backup.
@@ -111,6 +116,11 @@ fn run_batch(
     if succeeds and reads_agree(older) {
       if saved is :checking | :ready { result == saved } else { result.is_past(saved) }
     }
+  }
+
+  // A run from before a drop writes nothing.
+  claim if records.times_dropped(old transaction.view, fields) != drops {
+    fails and identical(transaction, old transaction)
   }
 
   check_not_dropped(transaction.view, fields, drops)

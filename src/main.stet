@@ -229,6 +229,9 @@ fn take_steps(edit writer: Writer, fields: Fields, drops: Size, options: Build) 
 }
 
 fn drop(folder: Path, fields: Fields, turns: Turns) {
+  // A drop is acknowledged only after it has been saved.
+  claim before Console.print(_) { dropping.drop(_, fields) returned _ }
+
   var writer = store.open_writer(folder, turns.limit())
   dropping.drop(edit writer, fields)
   Console.print("{fields}: dropped")

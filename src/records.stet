@@ -363,6 +363,11 @@ pub fn write_effect(
 
 // Removes an index's progress, its entries and its side log.
 pub fn remove_index(edit transaction: Transaction, fields: Fields) {
+  claim every older: Older {
+    (was, now) = (old transaction.contents(older), transaction.contents(older))
+    has_no_trace(now, fields) and only_changes_index(was, now, fields)
+  }
+
   transaction.remove(progress_key(fields))
   transaction.clear(entry_space(fields))
   transaction.clear(side_log_space(fields))
@@ -392,6 +397,14 @@ pub spec fn logged_in(contents: Contents, fields: Fields, id: OrderId) -> Move? 
 
 pub spec fn is_listed_in(contents: Contents, fields: Fields, text: Text, id: OrderId) -> Bool {
   contents.get(entry_key(fields, text, id)) is not none
+}
+
+// Whether the index has no progress, no entries and no side log.
+pub spec fn has_no_trace(contents: Contents, fields: Fields) -> Bool {
+  progress_in(contents, fields) is none and every id: OrderId {
+    logged_in(contents, fields, id) is none
+      and every text: Text { not is_listed_in(contents, fields, text, id) }
+  }
 }
 
 // These say which records a write leaves alone.

@@ -24,6 +24,13 @@ pub spec fn is_written(was: Contents, now: Contents, key: Key, value: List<u8>?)
   now.get(key) == value and every other: Key { other == key or now.get(other) == was.get(other) }
 }
 
+// Whether `now` is `was` without the keys in one space.
+pub spec fn is_cleared(was: Contents, now: Contents, space: Size) -> Bool {
+  every key: Key {
+    now.get(key) == if key.space == space { none } else { was.get(key) }
+  }
+}
+
 // The keys that a cursor has yet to reach: those from `first` up to `until` that are after `last`.
 pub spec data Ahead { first: Key, until: Key, last: Key? = none }
 

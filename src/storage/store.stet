@@ -13,7 +13,7 @@ import sorted { SortedMap }
 import ./checksums { Damaged, seal, unseal }
 import ./entries { Entry, Key }
 import ./merging { Merge }
-import ./model { Ahead, Contents, Older, is_written, reads_agree }
+import ./model { Ahead, Contents, Older, is_cleared, is_written, reads_agree }
 import ./segments { Segment }
 
 // Every change rewrites the head, so its entries move to a segment once they're larger than this.
@@ -298,6 +298,8 @@ pub fn Transaction.remove(edit self, take key: Key) {
 // leave the disk with the next segment that's written. From this change on, the versions that came
 // before this function can't use the store.
 pub fn Transaction.clear(edit self, space: Size) {
+  claim every older: Older { is_cleared(old @contents(older), @contents(older), space) }
+
   @view.recent.retain((key, _) => key.space != space)
   @view.cleared.push_unique(space)
   @view.times_cleared[space] = @view.count_clearings(space) + 1
