@@ -50,9 +50,8 @@ fn Source.refill(edit self) {
   }
 }
 
-// Refills the source until its next entry is outside the spaces `cleared`, or it has none left.
-fn Source.refill_past(edit self, cleared: [Size]) {
-  @refill()
+// Moves on until the next entry is outside the spaces `cleared`, or there's none left.
+fn Source.pass_over(edit self, cleared: [Size]) {
   while @next_key()?.space is some(space) and cleared.has(space) {
     @skip_to(start_of(space + 1))
     @refill()
@@ -63,7 +62,11 @@ fn Source.next_key(self) -> read Key? { (try @pending.last()).key }
 
 // Returns the newest entry for the next key, which may be a removal.
 pub fn Merge.next(edit self) -> Entry? {
-  for edit source in @sources[1..] { source.refill_past(@cleared) }
+  for edit source in @sources { source.refill() }
+  if not @cleared.is_empty() {
+    for edit source in @sources[1..] { source.pass_over(@cleared) }
+  }
+
   position = try @newest_with_least_key()
   entry = try @sources[position].pending.pop()
   for edit older in @sources[position + 1..] {
