@@ -1438,3 +1438,16 @@ test "whatever fails while builders, editors and drops race, an acknowledged dro
     expect found("defect A") == "{ids} from the index"
   })
 }
+
+// The first version with `drop` wrote this store, so never write it again. Its segment still has a
+// dropped index, which lists all three orders under the note "old". Order 1 then became "new".
+const dropped_store = embed "golden/dropped/"
+
+test "an index that the first `drop` left in a segment stays gone" with scenarios {
+  with_store(() => {
+    for (name, contents) in dropped_store { write_file("d/{name}", contents) }
+    expect depot("status") == "tram: ready\n" and found("note old") == "[2, 3] from the table"
+    expect depot("build note") == "note: ready\n" and found("note old") == "[2, 3] from the index"
+    expect found("tram 204") == "[1, 2, 3] from the index"
+  })
+}

@@ -34,7 +34,8 @@ expect_lost_output() {
 }
 
 expect_output 'added 1' add 1 --defect BRK
-for command in 'build defect' list 'get 1' 'find defect BRK' search 'search --count' status verify 'add 2'; do
+for command in 'build defect' list 'get 1' 'find defect BRK' search 'search --count' status verify \
+  'add 2' 'drop defect'; do
   expect_lost_output $command
 done
 
