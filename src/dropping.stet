@@ -20,6 +20,8 @@ pub fn drop(edit writer: Writer, fields: Fields) {
     remove_if_present.calls.size == 1 and last remove_if_present(_, fields) returned true
   }
 
+  claim if fails NoIndex(_) { last remove_if_present(_, fields) returned false }
+
   // A drop that gave up waiting for its turn isn't made.
   claim if fails Busy(_) {
     remove_if_present never called and io.Folder.save never called
