@@ -1,5 +1,55 @@
 # Reviews
 
+## 2027-01-07, second review, of 9ab8b2a
+
+I found no new bug in the program. The code is the same as in the review below, so its bug and its
+four questions still stand.
+
+### For the owner to decide
+
+None of these is a wrong answer from `depot`, but each could hurt a user.
+
+1. **The backup command in NOTES.md can silently make no backup.** With `ln -s real d`, every
+   command works on `d`. But `flock d cp -r d copy` exits with 0 and copies just the link: after
+   `depot d delete 1`, `depot copy get 1` finds nothing. And on a real folder, running the command a
+   second time puts the new backup inside `copy`, so `depot copy` still shows the old orders. That's
+   how `cp` works, but NOTES.md calls this a sound backup, and gives no other way to make one.
+2. **`verify` can pass a store whose damage will stop edits.** It reads only the table and the ready
+   indexes, as README.md says. On 100,000 orders I ran `build defect --steps 90`, and flipped a bit
+   in an entry of that index. `verify` and `status` exited with 0. An `apply` stopped with 3 after
+   61,112 adds, calling the store damaged, and `verify` still passed. `drop defect` mended it, but
+   the message names only the segment. Should `verify` read everything, for checking a backup?
+3. **One damaged order stops all edits soon after a drop, and hides the later orders from `list`.**
+   On 200,000 orders with an index on `tram`, I flipped a bit in order 777. With no drop, 20,000
+   adds went through. After `drop tram`, about 1,600 did, and then `add` exited with 3, as did
+   `delete 777`. `list` stops after order 760, though `get 5000` works. The damage is reported, as
+   rule 7 asks. Should there be a way to get the sound orders out?
+4. **Paused builds slow edits more than ready indexes do.** Changing the status of a million orders
+   took 10 s with no index, and 45 s with `tram`, `defect`, `status`, `mechanic` and `tram,status`
+   ready. With those five paused by `--steps 999` it took 178 s, though finishing them afterwards
+   took only 19 s. README.md says just that each index adds work to every edit.
+
+### What I tried
+
+- Up to 1,000 `add`s at once, 200 racing for one number, and racing `init`s on a new folder. Also
+  commands with slowed system calls beside a flat-out `apply`, and a slow reader during a drop and
+  the merges after it.
+- A flipped bit at 182 places in a store with ready indexes and a side log. Seven queries each gave
+  the right answer or reported the damage. I then tried edits and drops on each copy.
+- An indexed note of 1.1 GB, and a build under edits on 400,000 notes of 4 KB, which made a segment
+  of 5 GB. There the slowest edit took 9 s, and `get` 3 s, as NOTES.md warns of long values.
+- A million orders in falling and in random order, with numbers that are multiples of 2^12 to 2^43,
+  and with values in patterns that slow some sorts.
+- Every Unicode character but NUL, by argument and by JSON, through `find` and `search` with
+  indexes. Values that look like options, odd names for DIR, and the largest `--wait`,
+  `--batch-size` and `--steps`.
+- Repeated and escaped JSON names, nulls, byte-order marks, CR LF, input that comes a byte at a
+  time, and non-blocking pipes. An update's `"note":null` keeps the note, and an add's is refused.
+- Six signals during queries and `verify`, a read-only store, unreadable files, and running out of
+  file descriptors in the middle of an `apply`.
+
+I didn't try real power cuts, a network disk or a second user's account either.
+
 ## 2027-01-07, of 9f3d4ad
 
 One bug, which is of speed. I found no lost edit, wrong answer or panic.
