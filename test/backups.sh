@@ -4,17 +4,59 @@ set -eu
 
 fail() { echo "$1"; exit 1; }
 
+trap 'touch stop; wait' EXIT
+
 top=$(dirname "$0")/..
 backup=$(grep -ho '[^`]*flock DIR[^`]*COPY[^`]*' "$top/README.md" "$top/NOTES.md")
 
 back_up() { DIR=$1 COPY=$2 sh -c "$(echo "$backup" | sed 's/DIR/"$DIR"/g; s/COPY/"$COPY"/g')"; }
+count() { "$PROGRAM" "$1" search --count; }
+modes() { (cd "$1" && stat -c %a . head); }
 
-"$PROGRAM" real init
-"$PROGRAM" real add 1 > /dev/null
+(umask 007 && "$PROGRAM" real init)
+"$PROGRAM" real build note > /dev/null
 ln -s real d
-back_up d copy
-"$PROGRAM" d delete 1 > /dev/null
-"$PROGRAM" copy get 1 > /dev/null || fail 'the backup through a link is no separate copy'
+ln -s "$PWD/d" 'link to a link'
 
-back_up real twice
-if back_up real twice 2> /dev/null; then fail 'a second backup went inside the first'; fi
+awk 'BEGIN {
+  for (id = 1; id % 100 != 0 || (getline line < "stop") < 0; id++)
+    printf "{\"op\":\"add\",\"id\":%d,\"note\":\"job %d\"}\n", id, id
+}' | "$PROGRAM" d apply > acknowledged &
+editor=$!
+
+# However the store is named, the copy is sound, has what was acknowledged, and stays as it is.
+for round in 1 2 3 4 5; do
+  for store in real real/ d d/ "$PWD/d" 'link to a link'; do
+    at_least=$(wc -l < acknowledged)
+    (umask 077 && back_up "$store" 'the copy') || fail "$store: the backup failed"
+    copied=$(count 'the copy')
+    [ "$copied" -ge "$at_least" ] || fail "$store: the backup lacks an acknowledged edit"
+    "$PROGRAM" 'the copy' verify > /dev/null || fail "$store: the backup isn't sound"
+    [ "$(modes 'the copy')" = "$(modes real)" ] || fail "$store: the backup has other permissions"
+
+    "$PROGRAM" real add $((1000000000 + copied)) > /dev/null
+    [ "$(count 'the copy')" -eq "$copied" ] || fail "$store: the backup is no separate copy"
+    rm -r 'the copy'
+  done
+done
+
+touch stop
+wait "$editor"
+
+# Whatever has the destination's name, the backup fails and changes nothing there.
+mkdir taken taken/empty
+back_up real taken/earlier
+echo text > taken/file
+ln -s empty taken/link
+ln -s nowhere taken/dangling
+"$PROGRAM" real delete 1 > /dev/null
+
+before=$(tar -c taken | cksum)
+for destination in taken/* taken/earlier/ taken/link/; do
+  if back_up d "$destination" 2> /dev/null; then fail "$destination was taken for free"; fi
+  [ "$(tar -c taken | cksum)" = "$before" ] || fail "$destination was changed"
+done
+
+if back_up misspelled nothing 2> /dev/null || [ -e misspelled ]; then
+  fail 'a store that is missing was backed up'
+fi
