@@ -39,8 +39,7 @@
 - An edit that wasn't acknowledged is there whole or not at all. A query may see one an instant
   before it's synced.
 - A query reads the store as it was when the query began.
-- A turn holds an flock on the folder, so `flock DIR cp -r DIR COPY` makes a sound backup during
-  edits. Writers wait for it as they do for each other, and give up if it takes too long.
+- A turn holds an flock on the folder, which is what README.md's backup command relies on.
 - A command that's suspended in its turn, or as the next in line, keeps every writer out until it's
   resumed or killed. Removing the lock files doesn't end a turn.
 - Writers that are waiting have the same chance at each turn, and aren't served in order. So beside
