@@ -1451,3 +1451,34 @@ test "an index that the first `drop` left in a segment stays gone" with scenario
     expect found("tram 204") == "[1, 2, 3] from the index"
   })
 }
+
+fn damaged(name: Str) -> CommandResult {
+  failure(3, "the store is damaged: d/{name} is missing or has been changed")
+}
+
+// Flips a bit in a file, at the position that `choose` finds in it.
+fn flip_bit(name: Str, choose: fn([u8]) -> Int?) {
+  var contents = scenarios.read_file_bytes("d/{name}") else panic("the store has that file")
+  contents[choose(contents) else panic("the file has that part")] ^= 1
+  write_file("d/{name}", contents)
+}
+
+// Returns a line for each of the orders 1 to 20, whose note is the order's number and then `filler`
+// 4,100 times. So each order fills a block, and so does each of their entries in an index on notes.
+fn long_notes(op: Str, filler: Str) -> Text {
+  List
+    .filled_by(20, at => {
+      "\{\"op\":\"{op}\",\"id\":{at + 1},\"note\":\"{at + 1}{filler.repeat(4100)}\"\}\n"
+    })
+    .join("")
+}
+
+test "verify reports damage to an unfinished index" with scenarios {
+  with_store(() => {
+    _ = depot("apply", long_notes("add", "a"))
+    _ = depot("build note --batch-size 19 --steps 1")
+    flip_bit("000002.segment", saved => saved.size / 3)
+    expect run_command("d verify") == damaged("000002.segment")
+    expect run_command("d build") == damaged("000002.segment")
+  })
+}
