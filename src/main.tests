@@ -1482,3 +1482,53 @@ test "verify reports damage to an unfinished index" with scenarios {
     expect run_command("d build") == damaged("000002.segment")
   })
 }
+
+// Between them these read every record, and end by merging every segment.
+const thorough_commands: List<Text> = [
+  "list",
+  "status",
+  "find note 1a",
+  "search note^=",
+  "search note^= tram=",
+  "build",
+  "build note",
+  "build note,tram",
+  "search note^=",
+  "verify",
+  "drop tram",
+]
+
+test "wherever a bit is flipped, verify reports it, or else no command ever does" with scenarios {
+  set_time_limit(120s)
+  has_dropped = each(false, true)
+  place = each(0..40)
+  with_store(() => {
+    // This leaves replaced orders, a ready index, an unfinished one and its side log, each with
+    // blocks of its own.
+    _ = depot("apply", long_notes("add", "a"))
+    for name in ["tram", "note", "note,tram --batch-size 19 --steps 1"] {
+      _ = depot("build {name}")
+    }
+
+    _ = depot("apply", long_notes("update", "b").lines()[..6].join("\n"))
+    if has_dropped { _ = depot("drop note") }
+    expect depot("verify").starts_with("table: 20 orders\ntram: matches the table\n")
+
+    files = data_files()
+    var position = files.sum(((_, contents)) => contents.size) * place / 40, at = 0
+    while position >= files[at].1.size {
+      position -= files[at].1.size
+      at += 1
+    }
+
+    flip_bit(files[at].0, _ => position)
+    verified = run_command("d verify")
+    if verified.exit_code != 0 or not has_dropped {
+      expect CommandResult { ..verified, stdout: "" } == damaged(files[at].0)
+      return
+    }
+
+    for command in thorough_commands { _ = depot(command) }
+    _ = depot("apply", long_notes("update", "c"))
+  })
+}
