@@ -22,6 +22,8 @@
 13. Once a drop has been acknowledged, the index stays gone until someone starts a new build of it,
     whenever the process is killed or the power fails.
 14. A drop changes no order and no other index.
+15. If `verify` exits with 0, no command finds damage in that store unless its files are harmed
+    afterwards.
 
 ## Other rules
 - An order's number is a whole number from 1 to 2^63 - 1. It can be used again after a delete.

@@ -61,7 +61,7 @@ type Command =
   | build(fields: Fields?, Build, Turns)  // build an index, or resume every unfinished build
   | drop(fields: Fields, Turns)  // remove an index, whether it's ready or unfinished
   | status  // print how far each index has got
-  | verify  // read the table, and compare each ready index with it
+  | verify  // check the files for damage, and compare each ready index with it
 
 data Find {
   explain: Bool,  // say on standard error whether an index was used
@@ -254,13 +254,15 @@ fn print_index(view: View, index: Index) {
 }
 
 fn verify(view: View) {
-  // It succeeds only if each ready index has been found to match.
+  // It succeeds only if no file was found damaged, and each ready index has been found to match.
+  claim if succeeds { store.View.check_files returned _ }
   claim if succeeds {
     last records.indexes(_) returned indexes and every index in indexes {
       index.progress is not :ready or checking.matches_table(_, index.fields) returned true
     }
   }
 
+  view.check_files()
   Console.print("table: {records.all_orders(view).count().with_noun("order", "orders")}")
   for index in records.indexes(view) {
     if index.progress is not :ready { continue }

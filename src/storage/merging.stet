@@ -1,24 +1,19 @@
 // Reads the recent entries and several segments as one sorted sequence.
-import ./entries { Entry, Key, start_of }
+import ./entries { Entry, Key }
 import ./segments { Segment }
 
 // `pending` is what has been read and not yet used, with the least key last.
 type Source { pending: List<Entry>, segment: read Segment?, next_block: Size = 0 }
 
 // The sources run from the newest to the oldest, so the first has the recent entries.
-pub type Merge { sources: List<Source>, cleared: [Size] }
+pub type Merge { sources: List<Source> }
 
-// Starts at the key `first`, and leaves out what the segments have in the spaces `cleared`.
-pub fn Merge.new(
-  take recent: List<Entry>,
-  oldest_first: [Segment],
-  cleared: [Size],
-  first: Key,
-) -> Merge {
-  from oldest_first, cleared
+// Starts at the key `first`.
+pub fn Merge.new(take recent: List<Entry>, oldest_first: [Segment], first: Key) -> Merge {
+  from oldest_first
 
   recent.reverse()
-  var merge = Merge { sources: [Source { pending: recent, segment: none }], cleared }
+  var merge = Merge { sources: [Source { pending: recent, segment: none }] }
   for segment in reverse oldest_first { merge.sources.push(Source { pending: [], segment }) }
   merge.skip_to(first)
   merge
@@ -43,18 +38,10 @@ fn Source.drop_before(edit self, key: Key) {
 }
 
 fn Source.refill(edit self) {
-  if @pending.is_empty() and @segment?.read_block(@next_block) is some(block) {
+  while @pending.is_empty() and @segment?.read_block(@next_block) is some(block) {
     @pending = block
     @pending.reverse()
     @next_block += 1
-  }
-}
-
-// Moves on until the next entry is outside the spaces `cleared`, or there's none left.
-fn Source.pass_over(edit self, cleared: [Size]) {
-  while @next_key()?.space is some(space) and cleared.has(space) {
-    @skip_to(start_of(space + 1))
-    @refill()
   }
 }
 
@@ -63,10 +50,6 @@ fn Source.next_key(self) -> read Key? { (try @pending.last()).key }
 // Returns the newest entry for the next key, which may be a removal.
 pub fn Merge.next(edit self) -> Entry? {
   for edit source in @sources { source.refill() }
-  if not @cleared.is_empty() {
-    for edit source in @sources[1..] { source.pass_over(@cleared) }
-  }
-
   position = try @newest_with_least_key()
   entry = try @sources[position].pending.pop()
   for edit older in @sources[position + 1..] {

@@ -26,8 +26,14 @@ data Contents { entries: List<Entry> }
 
 Contents is Bytes { is_saved = true }
 
-// An open segment stays readable even after its file has been removed.
-pub type Segment { pub readonly reference: Reference, file: io.File, blocks: List<Block> }
+// An open segment stays readable even after its file has been removed. It shows nothing of the
+// spaces `hidden`, and `blocks` has just the blocks that it may still read.
+pub type Segment {
+  pub readonly reference: Reference,
+  pub readonly hidden: Set<Size> = Set(),
+  file: io.File,
+  blocks: List<Block>,
+}
 
 pub fn file_name(number: Int) -> Text { "{number.zero_pad(6)}.segment" }
 
@@ -93,6 +99,17 @@ fn read_extent(file: io.File, extent: Extent) -> List<u8> {
   saved
 }
 
+// From now on, it acts as if it had no entries in the space.
+pub fn Segment.hide(edit self, space: Size) {
+  @hidden.add(space)
+  @blocks.retain(block => block.first.space != space or block.last.space != space)
+}
+
+// Fails if any later read of this segment could find damage that's there now.
+pub fn Segment.read_all(self) {
+  for position in 0..@blocks.size { _ = @read_block(position) }
+}
+
 // Returns the bytes that its entries take.
 pub fn Segment.size(self) -> Size { @reference.directory.offset }
 
@@ -101,11 +118,15 @@ pub fn Segment.block_for(self, key: Key) -> Size {
   @blocks.partition_point(block => block.last < key)
 }
 
-// Returns a block's entries, or none if `position` is past the last block.
+// Returns a block's entries that aren't hidden, or none if `position` is past the last block.
 pub fn Segment.read_block(self, position: Size) -> List<Entry>? {
   block = try @blocks.get(position)
   saved = read_extent(@file, block.extent)
-  contents = bytes.try_decode<Contents>(saved) else fail Damaged { file: @file.name }
+  var contents = bytes.try_decode<Contents>(saved) else fail Damaged { file: @file.name }
+  if not @hidden.is_empty() {
+    contents.entries.retain(entry => not @hidden.has(entry.key.space))
+  }
+
   contents.entries
 }
 

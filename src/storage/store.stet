@@ -122,7 +122,7 @@ fn view_of(take folder: io.Folder) -> View {
 fn View.refresh(edit self) {
   var head = read_head(@folder)
   loop {
-    @open_segments(head.segments) catch Damaged(damage) {
+    @open_segments(head) catch Damaged(damage) {
       // A writer may have merged the segment away since the head was read.
       latest = read_head(@folder)
       if latest.segments == head.segments { fail damage }
@@ -141,14 +141,22 @@ fn View.refresh(edit self) {
 }
 
 // Keeps the segments that are open already, since they never change.
-fn View.open_segments(edit self, wanted: [segments.Reference]) {
-  for position, reference in wanted {
-    if @segments.get(position)?.reference == reference { continue }
+fn View.open_segments(edit self, head: Head) {
+  for position, reference in head.segments {
+    hidden = Set.of(head.cleared)
+    if @segments.get(position) is some(segment)
+        and segment.reference == reference
+        and segment.hidden == hidden {
+      continue
+    }
+
     @segments.truncate(position)
-    @segments.push(segments.open(@folder, reference))
+    var opened = segments.open(@folder, reference)
+    for space in hidden { opened.hide(space) }
+    @segments.push(opened)
   }
 
-  @segments.truncate(wanted.size)
+  @segments.truncate(head.segments.size)
 }
 
 fn read_head(folder: io.Folder) -> Head {
@@ -186,12 +194,17 @@ fn make_like_head(folder: io.Folder, name: Str) {
 
 pub fn View.get(self, key: Key) -> List<u8>? {
   if @recent.get(key) is some(value) { return value }
-  if @cleared.has(key.space) { return none }
   for segment in reverse @segments {
     if segment.get(key) is some(entry) { return entry.value }
   }
 
   none
+}
+
+// Fails if there's damage to anything that a lookup, a cursor or a merge of segments could read.
+// The head and the segments' directories were checked when the view was opened.
+pub fn View.check_files(self) {
+  for segment in @segments { segment.read_all() }
 }
 
 // Returns how often the space has been cleared since the store was made.
@@ -223,7 +236,7 @@ pub fn View.range(self, first: Key, take until: Key) -> Cursor {
     ahead: proof_only(Ahead { first, until }),
     recent: proof_only(@recent),
     cleared: proof_only(@cleared),
-    merge: Merge(recent, @segments, @cleared, first),
+    merge: Merge(recent, @segments, first),
     until,
   }
 }
@@ -302,6 +315,7 @@ pub fn Transaction.clear(edit self, space: Size) {
 
   @view.recent.retain((key, _) => key.space != space)
   @view.cleared.push_unique(space)
+  for edit segment in @view.segments { segment.hide(space) }
   @view.times_cleared[space] = @view.count_clearings(space) + 1
 }
 
@@ -405,7 +419,7 @@ fn View.spill(self, take recent: List<Entry>) -> List<segments.Reference> {
   @folder.remove(name, durable: false)  // A killed writer may have left one.
   make_like_head(@folder, name)
 
-  var merge = Merge(recent, @segments[kept..], @cleared, entries.least_key)
+  var merge = Merge(recent, @segments[kept..], entries.least_key)
   written = segments.write(
     @folder,
     number,

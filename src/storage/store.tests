@@ -479,3 +479,30 @@ test "versions that would ignore a clearing can use a store until the first, and
   create("d")
   expect not admits_version_before_clear("d") and not admits_old_versions("d")
 }
+
+test "no read meets damage that the check of the files passes, wherever it is" {
+  var writer = four_spaces()
+  writer.change((edit transaction) => for space in [2, 3] { transaction.clear(space) })
+  saved = io.read("d/000001.segment")
+  var passed = 0
+  for position in 0..saved.size by 3000 {
+    var changed = copy saved
+    changed[position] ^= 1
+    io.save("d/000001.segment", changed)
+    open("d").check_files() catch Damaged { file: "d/000001.segment" } { continue }
+
+    passed += 1
+    view = open("d")
+    for space in 1..=4 {
+      for number in 0..300 by 20 {
+        first = Key { space, number }
+        var cursor = view.range(first, Key { space: 5 })
+        expect cursor.next()?.0 == if space is 2 | 3 { Key { space: 4 } } else { first }
+      }
+    }
+
+    expect space_sizes() == [300, 0, 0, 300]
+  }
+
+  expect passed > 10  // Damage to what was cleared does no harm.
+}
