@@ -1463,11 +1463,11 @@ fn flip_bit(name: Str, choose: fn([u8]) -> Int?) {
   write_file("d/{name}", contents)
 }
 
-// Returns a line for each of the orders 1 to 20, whose note is the order's number and then `filler`
-// 4,100 times. So each order fills a block, and so does each of their entries in an index on notes.
-fn long_notes(op: Str, filler: Str) -> Text {
+// Returns a line for each of the first orders, whose note is its number and then `filler` 4,100
+// times. So each order fills a block, and so does each of their entries in an index on notes.
+fn long_notes(op: Str, filler: Str, count: Size = 20) -> Text {
   List
-    .filled_by(20, at => {
+    .filled_by(count, at => {
       "\{\"op\":\"{op}\",\"id\":{at + 1},\"note\":\"{at + 1}{filler.repeat(4100)}\"\}\n"
     })
     .join("")
@@ -1510,7 +1510,7 @@ test "wherever a bit is flipped, verify reports it, or else no command ever does
       _ = depot("build {name}")
     }
 
-    _ = depot("apply", long_notes("update", "b").lines()[..6].join("\n"))
+    _ = depot("apply", long_notes("update", "b", count: 6))
     if has_dropped { _ = depot("drop note") }
     expect depot("verify").starts_with("table: 20 orders\ntram: matches the table\n")
 
@@ -1530,5 +1530,27 @@ test "wherever a bit is flipped, verify reports it, or else no command ever does
 
     for command in thorough_commands { _ = depot(command) }
     _ = depot("apply", long_notes("update", "c"))
+  })
+}
+
+// Leaves 60 orders in a segment of over 240 KB, with a dropped index on their notes.
+fn with_dropped_index(scene: fn()) {
+  with_store(() => {
+    _ = depot("apply", long_notes("add", "a", count: 60))
+    _ = depot("build note")
+    _ = depot("drop note")
+    scene()
+  })
+}
+
+fn limit_files(bytes: Int) { main_host().edit_disk(disk => disk.max_file_size = bytes) }
+
+test "edits go on after a drop, though there's no room to get its space back" with scenarios {
+  with_dropped_index(() => {
+    limit_files(200_000)
+    ended = run_command("d apply", input: large_update(1, "B"))
+    expect (ended.exit_code, ended.stdout) == (0, "updated 1\n")
+    expect ended.stderr.lines().size == 1 and ended.stderr.contains("too large")
+    expect found("defect B") == "[1] from the table"
   })
 }
