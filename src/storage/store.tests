@@ -208,13 +208,28 @@ fn expect_reads(view: View, model: [List<u8>?], turn: Turn) {
   }
 }
 
+// No read of `varied_keys` comes near the damage, and only a freeing merges a segment this large.
+fn save_damaged_block(edit writer: Writer) {
+  writer.change(
+    (edit transaction) => for number in 0..80 {
+      transaction.put(Key { space: 3, number }, List.filled(5000, u8(0)))
+    }
+  )
+
+  var saved = io.read("d/000001.segment")
+  saved[300_000] ^= 1
+  io.save("d/000001.segment", saved)
+}
+
 // The engine's proofs rest on this, as model.stet's `reads_agree`.
 test "lookups and cursors agree with a plain list, during a change and after it" (
   turns: List<Turn>,
 ) {
-  can_clear = each(false, true)  // Segments only pile up while nothing is cleared.
+  // Segments only pile up while nothing is cleared, or what's cleared can't be freed.
+  (can_clear, can_free) = each((false, true), (true, true), (true, false))
   create("d")
   var writer = open_writer("d", head_bytes: 40), model = List<List<u8>?>()
+  if not can_free { save_damaged_block(edit writer) }
   model.grow_to(varied_keys.size, none)
   for turn in turns {
     writer.change((edit transaction) => {
@@ -505,4 +520,20 @@ test "no read meets damage that the check of the files passes, wherever it is" {
   }
 
   expect passed > 10  // Damage to what was cleared does no harm.
+}
+
+test "after a clearing, a change that fits on the disk is saved, however little room is left over" {
+  room = each(200..=600)
+  create("d")
+  var writer = open_writer("d", head_bytes: 0)
+  writer.change((edit transaction) => {
+    for space in [1, 2] { transaction.put(Key { space }, List.filled(250, u8(1))) }
+  })
+
+  writer.change((edit transaction) => transaction.clear(2))
+  Fs.free_bytes = room
+  writer.change((edit transaction) => transaction.put(key(1), [7]))
+  expect open("d").get(key(1)) == [7] and open("d").get(Key { space: 2 }) is none
+  expect Fs.free_bytes >= room - 200  // A failed try leaves nothing behind.
+  expect room < 600 or segment_bytes() < 400
 }
