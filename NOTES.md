@@ -1,8 +1,7 @@
 # Notes
 
 ## Open questions about the spec
-- Does an older `depot` have to go on using a store after a drop? The ticket doesn't say. Its
-  running `build` would bring the index back, against rule 13, so the first drop shuts it out.
+None.
 
 ## Rules that must always hold
 1. An edit that was acknowledged is never lost, whenever the process is killed or the power fails.
@@ -24,6 +23,8 @@
 14. A drop changes no order and no other index.
 15. If `verify` exits with 0, no command finds damage in that store unless its files are harmed
     afterwards.
+16. Getting a dropped index's space back never fails an edit, and nothing of that index shows again,
+    even in a rebuild, however long its space has to wait.
 
 ## Other rules
 - An order's number is a whole number from 1 to 2^63 - 1. It can be used again after a delete.
@@ -69,7 +70,10 @@
   number, and no count.
 - A store that an earlier version wrote stays readable, with its indexes and unfinished builds. That
   version can go on using it until an index is dropped, or one on several fields is started if it
-  doesn't know of those. After that it can't even read it, and reports `head` as damaged.
+  doesn't know of those. After that it can't even read it, and reports `head` as damaged. The first
+  version with `drop` does the same from the first try to get a drop's space back until one works.
+- The usual merges of segments are part of saving an edit. So one that meets damage or a full disk
+  fails that edit with exit code 3, unlike getting a drop's space back.
 - A command keeps to the folder that it opened. If that's moved or replaced meanwhile, a change that
   has begun is saved there, and the next one stops the command with exit code 3.
 - A running `apply` doesn't notice if its segments are deleted, and goes on acknowledging edits. The

@@ -15,7 +15,10 @@ pub NoIndex is Shown {
 
 // Returns once the drop is durable.
 pub fn drop(edit writer: Writer, fields: Fields) {
-  claim if succeeds { io.Folder.save returned _ and io.Folder.save never failed }
+  claim if succeeds {
+    store.View.commit returned _ and store.View.commit never failed
+  }
+
   claim if succeeds {
     remove_if_present.calls.size == 1 and last remove_if_present(_, fields) returned true
   }

@@ -14,7 +14,10 @@ pub data Outcome { saved: Size, refusal: Refusal? }
 
 // Makes the edits in order, up to the first that's refused, as one change to the store.
 pub fn save(edit writer: Writer, edits: [Edit]) -> Outcome {
-  claim if succeeds { io.Folder.save returned _ and io.Folder.save never failed }
+  claim if succeeds {
+    store.View.commit returned _ and store.View.commit never failed
+  }
+
   claim if succeeds {
     apply_all.calls.size == 1 and last apply_all(_, edits) returned result
   }

@@ -15,6 +15,7 @@ import ./entries { Entry, Key }
 import ./merging { Merge }
 import ./model { Ahead, Contents, Older, is_cleared, is_written, reads_agree }
 import ./segments { Segment }
+import ./unfreed { Unfreed }
 
 // Every change rewrites the head, so its entries move to a segment once they're larger than this.
 const usual_head_bytes = 64 * 1024
@@ -24,6 +25,9 @@ const marker = "store.marker"
 
 // How long a writer waits for each turn, unless it's told otherwise.
 pub const usual_wait = 30s
+
+// How long a writer that has failed to free what was cleared goes without trying again.
+const rest_after_failure = 1m
 
 pub data NoStore { folder: Text }
 
@@ -46,12 +50,14 @@ pub Busy is Shown {
 }
 
 // The oldest segment comes first. Whatever the segments have in the spaces `cleared` no longer
-// counts, and `times_cleared` says how often each space has ever been cleared.
+// counts. With the next segment, which may have new entries in them, those spaces move to
+// `unfreed`. `times_cleared` says how often each space has ever been cleared.
 data Head {
   segments: List<segments.Reference> = [],
   recent: List<Entry> = [],
   cleared: List<Size> = [],
   times_cleared: Map<Size, Size> = Map(),
+  unfreed: Unfreed = Unfreed {},
   bars_old_versions: Bool = false,
 }
 
@@ -70,6 +76,16 @@ data ShortHead { segments: [segments.Reference], recent: [Entry] }
 
 ShortHead is Bytes
 
+// Likewise, it's saved as this while nothing is unfreed.
+data FreedHead {
+  segments: [segments.Reference],
+  recent: [Entry],
+  cleared: [Size],
+  times_cleared: Map<Size, Size>,
+}
+
+FreedHead is Bytes
+
 // The store as it was at one moment. Other processes' later changes don't show in it.
 pub type View {
   folder: io.Folder,
@@ -77,6 +93,7 @@ pub type View {
   recent: SortedMap<Key, List<u8>?>,
   cleared: List<Size> = [],
   times_cleared: Map<Size, Size> = Map(),
+  unfreed: Unfreed = Unfreed {},
   pub readonly bars_old_versions: Bool = false,
 }
   claim @recent.is_valid()
@@ -136,6 +153,7 @@ fn View.refresh(edit self) {
   @bars_old_versions = head.bars_old_versions
   @cleared = head.cleared
   @times_cleared = head.times_cleared
+  @unfreed = head.unfreed
   @recent.clear()
   for entry in take head.recent { _ = @recent.put(entry.key, entry.value) }
 }
@@ -143,7 +161,7 @@ fn View.refresh(edit self) {
 // Keeps the segments that are open already, since they never change.
 fn View.open_segments(edit self, head: Head) {
   for position, reference in head.segments {
-    hidden = Set.of(head.cleared)
+    hidden = Set.of(head.cleared).union(head.unfreed.spaces_in(position))
     if @segments.get(position) is some(segment)
         and segment.reference == reference
         and segment.hidden == hidden {
@@ -178,6 +196,9 @@ fn read_head(folder: io.Folder) -> Head {
 fn save_head(folder: io.Folder, head: Head) {
   encoded = if head.times_cleared.is_empty() {
     bytes.encode(ShortHead { segments: head.segments, recent: head.recent })
+  } else if head.unfreed.is_empty() {
+    Head { segments: listed, recent, cleared, times_cleared, .. } = head
+    bytes.encode(FreedHead { segments: listed, recent, cleared, times_cleared })
   } else {
     bytes.encode(head)
   }
@@ -308,8 +329,8 @@ pub fn Transaction.remove(edit self, take key: Key) {
 }
 
 // Removes every key in the space, in a time that doesn't depend on how many the segments have. They
-// leave the disk with the next segment that's written. From this change on, the versions that came
-// before this function can't use the store.
+// leave the disk after the next segment, or a later one. From this change on, the versions that
+// came before this function can't use the store.
 pub fn Transaction.clear(edit self, space: Size) {
   claim every older: Older { is_cleared(old @contents(older), @contents(older), space) }
 
@@ -328,8 +349,16 @@ pub fn Transaction.bar_old_versions(edit self) {
   @view.bars_old_versions = true
 }
 
-// One process's handle for changing the store.
-pub type Writer { path: Path, transaction: Transaction, wait: Duration, head_bytes: Size }
+// One process's handle for changing the store. `failed_at` is when it last failed to free what was
+// cleared.
+pub type Writer {
+  path: Path,
+  transaction: Transaction,
+  wait: Duration,
+  head_bytes: Size,
+  failed_at: MonotonicTime? = none,
+  has_warned: Bool = false,
+}
 
 pub fn open_writer(
   path: Path,
@@ -368,8 +397,59 @@ pub fn Writer.change<T: Owned, E>(edit self, work: fn(edit Transaction) -> T fai
 
   // A clearing has to be quick, so it leaves the next segment to a later change.
   has_cleared = @transaction.view.times_cleared != cleared_before
-  @transaction.view.commit(@path, if has_cleared { Int.max_value() } else { @head_bytes })
+  @save(if has_cleared { Int.max_value() } else { @head_bytes })
   outcome
+}
+
+// Saves the change, and then gets back what disk space it can.
+fn Writer.save(edit self, head_bytes: Int) {
+  // Nothing but the change's own saving can fail it, and no freeing begins until that's done.
+  claim succeeds == (View.commit returned _)
+  claim before View.free_cleared(_) { View.commit returned _ }
+
+  // No segment is removed until a head that doesn't need it is durable.
+  claim before remove_unused_files(_, _, head) { last save_head(_, head) returned _ }
+
+  // A writer that was killed while it was freeing may have left the disk full.
+  if not @transaction.view.unfreed.is_empty() { @remove_half_written() }
+
+  is_resting = @failed_at is some(time) and Clock.monotonic() - time < rest_after_failure
+  spilled = @transaction.view.commit(head_bytes, may_free: not is_resting) else return
+  @remove_unused(spilled.head)
+  if not spilled.should_free { return }
+
+  @remove_unused(@transaction.view.free_cleared()) catch e {
+    @failed_at = Clock.monotonic()
+    @warn("couldn't get a dropped index's disk space back yet: {e}")
+  }
+
+  // Reading the head again closes the old files. Even a save that failed may have replaced it.
+  @transaction.view.refresh() catch _ { return }  // The next change reads it too, and reports this.
+  @remove_half_written()
+}
+
+// Removes what a writer left of the next segment. The view has to have the latest head.
+fn Writer.remove_half_written(edit self) {
+  name = segments.file_name(@transaction.view.next_number())
+  {
+    @transaction.view.folder.remove(name, durable: false)
+    _ = file_changes.remove_temps(@path)
+  } catch e {
+    @warn("couldn't remove an unused file: {e}")
+  }
+}
+
+// If this fails, it's tried again with the next segment.
+fn Writer.remove_unused(edit self, head: Head) {
+  remove_unused_files(@transaction.view.folder, @path, head) catch e {
+    @warn("couldn't remove an unused file: {e}")
+  }
+}
+
+// Only the first warning is printed, since its cause may hinder every change.
+fn Writer.warn(edit self, warning: LogLine) {
+  if not @has_warned { Log.line(warning) }
+  @has_warned = true
 }
 
 // A long run mustn't go on saving edits in a store that has been put aside.
@@ -378,28 +458,44 @@ fn check_still_at(path: Path, folder: io.Folder) {
   fail Moved { folder: folder.name }
 }
 
-fn View.commit(self, path: Path, head_bytes: Int) {
-  // No segment is removed until a head that doesn't need it is durable.
-  claim before remove_unused_files(_, _, head) { last save_head(_, head) returned _ }
+// The head that a change saved after writing a segment, and whether it's time to try a freeing.
+data Spilled { head: Head, should_free: Bool }
 
-  recent = @recent.iter().map((key, value) => Entry { key, value })
-  lasting = Head { times_cleared: @times_cleared, bars_old_versions: @bars_old_versions }
+// Returns once the view's writes are durable, with none if they all fit in the head.
+fn View.commit(self, head_bytes: Int, may_free: Bool) -> Spilled? {
+  claim if succeeds { io.Folder.save returned _ and io.Folder.save never failed }
+
+  recent = @recent_entries()
+  var head = Head { ..@empty_head(), unfreed: @unfreed }
   if saved_size(recent) <= head_bytes {
-    return save_head(@folder, Head {
-      ..lasting,
-      segments: references(@segments),
-      recent,
-      cleared: @cleared,
-    })
+    save_head(@folder, Head { ..head, segments: references(@segments), recent, cleared: @cleared })
+    return none
   }
 
-  head = Head { ..lasting, segments: @spill(recent) }
+  head.unfreed.add(@cleared, @segments.size)
+  should_free = may_free and head.unfreed.start_try(@next_number())
+  kept = max(count_to_keep(@segments, saved_size(recent)), head.unfreed.segment_count())
+  head.segments = @spill(recent, kept)
   save_head(@folder, head)
+  Spilled { head, should_free }
+}
 
-  // The change is durable by now, so it hasn't failed. The next spill tries these again.
-  remove_unused_files(@folder, path, head) catch e {
-    Log.line("couldn't remove an unused file: {e}")
-  }
+// Merges all that the store has into one segment, which has no cleared entry. Returns the head that
+// it saves.
+fn View.free_cleared(edit self) -> Head {
+  @refresh()
+  head = Head { ..@empty_head(), segments: @spill(@recent_entries(), 0) }
+  save_head(@folder, head)
+  head
+}
+
+// Returns a head that has only what's kept for good.
+fn View.empty_head(self) -> Head {
+  Head { times_cleared: @times_cleared, bars_old_versions: @bars_old_versions }
+}
+
+fn View.recent_entries(self) -> List<Entry> {
+  @recent.iter().map((key, value) => Entry { key, value })
 }
 
 fn saved_size(recent: [Entry]) -> Int { recent.sum(entry => entry.saved_size()) }
@@ -408,13 +504,13 @@ fn references(listed: [Segment]) -> List<segments.Reference> {
   listed.map(segment => segment.reference)
 }
 
-// Merges the recent entries and the newest few segments into a new one. Returns the segments that
-// the next head has to list. After a clearing it merges them all, so none has a cleared entry left.
-fn View.spill(self, take recent: List<Entry>) -> List<segments.Reference> {
-  kept = if @cleared.is_empty() { count_to_keep(@segments, saved_size(recent)) } else { 0 }
+// Numbers only rise, so no head has ever listed a segment with this one.
+fn View.next_number(self) -> Int { (@segments.last()?.reference.number else 0) + 1 }
 
-  // Numbers only rise, so this never replaces a file that a head has listed.
-  number = (@segments.last()?.reference.number else 0) + 1
+// Merges the recent entries and all but the oldest `kept` segments into a new one. Returns the
+// segments that the next head has to list.
+fn View.spill(self, take recent: List<Entry>, kept: Size) -> List<segments.Reference> {
+  number = @next_number()
   name = segments.file_name(number)
   @folder.remove(name, durable: false)  // A killed writer may have left one.
   make_like_head(@folder, name)

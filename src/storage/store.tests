@@ -438,7 +438,7 @@ test "a clearing writes no segment, and the next segment frees what was cleared"
   expect segment_names() == ["000001.segment"] and space_sizes() == [300, 1, 0, 300]
 
   writer.change((edit transaction) => transaction.remove(key(0)))
-  expect segment_names() == ["000002.segment"] and space_sizes() == [299, 1, 0, 300]
+  expect segment_names() == ["000003.segment"] and space_sizes() == [299, 1, 0, 300]
   expect segment_bytes() < before * 51 / 100 and earlier.get(Key { space: 3 }) is not none
 
   // Only that one segment has to take in all the others.
@@ -536,4 +536,17 @@ test "after a clearing, a change that fits on the disk is saved, however little 
   expect open("d").get(key(1)) == [7] and open("d").get(Key { space: 2 }) is none
   expect Fs.free_bytes >= room - 200  // A failed try leaves nothing behind.
   expect room < 600 or segment_bytes() < 400
+}
+
+test "what a killed freeing left is removed before the next change needs the room" {
+  var writer = four_spaces()
+  writer.change((edit transaction) => transaction.clear(2))
+  Fs.max_file_size = 1000
+  writer.change((edit transaction) => transaction.put(key(0), List.filled(200, u8(1))))
+
+  left: Text = if each(false, true) { "000003.segment" } else { file_changes.create_temp("d").0 }
+  Fs.files["d/{left}"] = List.filled(900, u8(0))
+  Fs.free_bytes = 0
+  writer.change((edit transaction) => transaction.put(key(1), [7]))
+  expect open("d").get(key(1)) == [7] and not io.exists("d/{left}")
 }
