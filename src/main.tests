@@ -1662,3 +1662,34 @@ test "whatever fails while editors race and a drop's space comes back, no edit i
     for at, editor in ended { expect editor.stdout == "" or table[at].defect == "C" }
   })
 }
+
+test "an update with a null is an invalid line, and no part of it is made" with scenarios {
+  input = [
+    `{"op":"add","id":1,"tram":"204","status":"open","mechanic":"Ann"}`,
+    `{"op":"add","id":2,"tram":"311","status":"open","mechanic":"Bo"}`,
+    `{"op":"update","id":2,"status":"done","mechanic":null}`,
+    `{"op":"add","id":3,"mechanic":"Bo"}`,
+  ]
+
+  later_input = [
+    `{"op":"update","id":1,"status":"done","mechanic":"","note":"null"}`,
+    `{"op":"update","id":1,"note":null}`,
+  ]
+
+  with_store(() => {
+    expect depot("build mechanic") == "mechanic: ready\n"
+    expect run_command("d apply", input: input.join("\n"))
+      == CommandResult { ..failure(2, `line 3: "mechanic": is null`), stdout: "added 1\nadded 2\n" }
+    expect found("mechanic Bo") == "[2] from the index"
+    expect depot("get 2")
+      == `{"id":2,"tram":"311","defect":"","status":"open","mechanic":"Bo","note":""}` + "\n"
+
+    expect depot("build status --batch-size 1 --steps 1")
+      == "status: scanned up to order 1, 0 in the side log\n"
+    expect run_command("d apply", input: later_input.join("\n"))
+      == CommandResult { ..failure(2, `line 2: "note": is null`), stdout: "updated 1\n" }
+    expect depot("verify") == "table: 2 orders\nmechanic: matches the table\n"
+    expect depot("search mechanic=")
+      == `{"id":1,"tram":"204","defect":"","status":"done","mechanic":"","note":"null"}` + "\n"
+  })
+}
