@@ -1693,3 +1693,33 @@ test "an update with a null is an invalid line, and no part of it is made" with 
       == `{"id":1,"tram":"204","defect":"","status":"done","mechanic":"","note":"null"}` + "\n"
   })
 }
+
+table Sent | json: Str | text: Str? {
+  word     | `"new"`   | "new"
+  empty    | `""`      | ""
+  spelled  | `"null"`  | "null"
+  null     | "null"    | none
+  number   | "0"       | none
+  boolean  | "false"   | none
+  list     | "[]"      | none
+  object   | "\{\}"    | none
+}
+
+test "an update sets every field that its line names, or else is invalid as that add would be"
+    with scenarios {
+  members = [(each(Field.all), Sent.word), (each(Field.all), each(Sent.all))]
+  rest = members.map(((field, sent)) => ",\"{field.name}\":{sent.json}").join("")
+  with_store(() => {
+    _ = depot("add 1 {every_field("old")}")
+    updated = run_command("d apply", input: "\{\"op\":\"update\",\"id\":1{rest}\}")
+    order = orders_in("d")[0]
+    for field in Field.all {
+      named = members.filter(((other, _)) => other == field and updated.stdout != "")
+      expect named.all(((_, sent)) => order.value(field) == sent.text)
+      expect not named.is_empty() or order.value(field) == "old-{field.name}"
+    }
+
+    added = run_command("d apply", input: "\{\"op\":\"add\",   \"id\":2{rest}\}")
+    expect (updated.exit_code, updated.stderr) == (added.exit_code, added.stderr)
+  })
+}
