@@ -25,6 +25,7 @@ None.
     afterwards.
 16. Getting a dropped index's space back never fails an edit, and nothing of that index shows again,
     even in a rebuild, however long its space has to wait.
+17. An acknowledged update has set every field that its line names.
 
 ## Other rules
 - An order's number is a whole number from 1 to 2^63 - 1. It can be used again after a delete.
@@ -37,8 +38,8 @@ None.
 - With no matches, `--count` prints 0, and `--count-by` prints nothing.
 - Indexes are listed by comparing their fields in turn, in the order tram, defect, status, mechanic,
   note. So `tram` comes before `tram,status`, and that before `defect`.
-- `apply` stops at the first line that's refused or invalid, which includes a blank line or an
-  unknown field. The edits before it are kept and acknowledged.
+- `apply` stops at the first line that's refused or invalid, which includes a blank line, an
+  unknown field or a `null`. The edits before it are kept and acknowledged.
 - An edit that wasn't acknowledged is there whole or not at all. A query may see one an instant
   before it's synced.
 - A query reads the store as it was when the query began.

@@ -38,7 +38,7 @@ pub fn Order.value(self, field: Field) -> Str {
   }
 }
 
-// A field that's none keeps its value.
+// A field that's none keeps its value. So in JSON it can be left out, but can't be null.
 pub data Update {
   id: OrderId,
   tram: Text?,      // the tram's number
@@ -48,6 +48,7 @@ pub data Update {
   note: Text?,      // anything else
 }
 
+pub Update is Json { null_is_none = false }
 pub Update is cli.Cli { id as "ID" }
 
 pub data Deletion { id: OrderId }
