@@ -550,3 +550,40 @@ test "what a killed freeing left is removed before the next change needs the roo
   writer.change((edit transaction) => transaction.put(key(1), [7]))
   expect open("d").get(key(1)) == [7] and not io.exists("d/{left}")
 }
+
+fn bytes_read() -> Int {
+  Disk.read_at.calls.sum(call => if call.result is :ok(size) { size } else { 0 })
+}
+
+test "reads of other keys go through a long entry once at most, wherever it is" {
+  long_size = 100_000
+  is_key_long = each(false, true)
+  long_key = Key { space: each(0..5), text: "x".repeat(if is_key_long { long_size } else { 1 }) }
+  short_keys = each(0..3)  // This many are in each space, and come before any long one.
+
+  create("d")
+  var writer = open_writer("d", head_bytes: 100)
+  writer.change((edit transaction) => {
+    transaction.put(long_key, List.filled(if is_key_long { 1 } else { long_size }, u8(1)))
+    for space in 1..4 {
+      for number in 0..short_keys { transaction.put(Key { space, number }, [7]) }
+    }
+  })
+
+  _ = writer.latest()
+  before = bytes_read()
+  for space in 0..5 {
+    for number in 0..3 {
+      is_there = 1 <= space < 4 and number < short_keys
+      writer.change((edit transaction) => {
+        expect (transaction.view.get(Key { space, number }) == [7]) == is_there
+        var cursor = transaction.view.range(Key { space, number }, Key { space, number: 3 })
+        expect (cursor.next() is not none) == is_there
+        while cursor.next() is not none {}
+      })
+    }
+  }
+
+  expect bytes_read() - before < long_size * 3 / 2
+  expect writer.latest().get(long_key) is not none
+}
