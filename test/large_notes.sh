@@ -1,11 +1,11 @@
 #!/bin/sh
-# Loads a million orders beside a note of 1 MB, and again with that note out of the way or short.
+# Loads orders beside a note of 1 MB, and again with that note out of the way or short.
 # It compares the bytes that they read, which unlike their times don't depend on the machine.
 set -eu
 
 fail() { echo "$1"; exit 1; }
 
-seq 2 1000000 | sed 's/.*/{"op":"add","id":&,"note":"job &"}/' > orders
+adds_up_to() { seq 2 "$1" | sed 's/.*/{"op":"add","id":&,"note":"job &"}/'; }
 
 # Takes the order that has the note, how often the note repeats, and any index. A shell's count of
 # bytes read takes in those of each child that has ended.
@@ -27,5 +27,8 @@ compare() {
   [ "$1" -lt $(($2 * 5 / 4)) ] || fail 'the long note slowed the load'
 }
 
+adds_up_to 1000000 > orders
 compare "$(bytes_read_by_load 2000000 100000 '')" "$(bytes_read_by_load 1 100000 '')"
+
+adds_up_to 200000 > orders
 compare "$(bytes_read_by_load 1 100000 note)" "$(bytes_read_by_load 1 1 note)"

@@ -10,6 +10,9 @@ import ./entries { Entry, Key }
 // A block ends with the entry that brings it to about this many bytes.
 const block_bytes = 4096
 
+// So a block that's larger than this has a few short entries, its front, and then a long one.
+const long_block_bytes = 8 * block_bytes
+
 // A part of a segment's file.
 pub data Extent { offset: Size, size: Size, checksum: u32 }
 
@@ -28,12 +31,41 @@ Contents is Bytes { is_saved = true }
 
 // An open segment stays readable even after its file has been removed. It shows nothing of the
 // spaces `hidden`, and `blocks` has just the blocks that it may still read.
-pub type Segment {
+pub unique type Segment {
   pub readonly reference: Reference,
   pub readonly hidden: Set<Size> = Set(),
   file: io.File,
   blocks: List<Block>,
+} cleanup Fronts.forget(reference)
+
+// A front can only be checked by reading its whole block. So it's kept while its segment is open,
+// or else every lookup near a long entry would read that too. This is a port because lookups don't
+// otherwise change anything.
+shared port Fronts = KeptFronts { has, keep, entries, find, forget }
+
+default Fronts = KeptFronts {}
+
+// The fronts go by their segment, and then by their block's offset.
+type KeptFronts { fronts: Map<Reference, Map<Size, List<Entry>>> = Map() }
+
+fn KeptFronts.has(self, segment: Reference, offset: Size) -> Bool {
+  @fronts.get(segment)?.has(offset) == true
 }
+
+fn KeptFronts.keep(edit self, segment: Reference, offset: Size, take front: List<Entry>) {
+  @fronts.get_or_insert(segment, Map())[offset] = front
+}
+
+fn KeptFronts.entries(self, segment: Reference, offset: Size) -> List<Entry> {
+  @fronts.get(segment)?.get(offset) else panic("the front was kept")
+}
+
+fn KeptFronts.find(self, segment: Reference, offset: Size, key: Key) -> Entry? {
+  front = @fronts.get(segment)?.get(offset) else panic("the front was kept")
+  copy try front.first_where(entry => entry.key == key)
+}
+
+fn KeptFronts.forget(edit self, segment: Reference) { _ = @fronts.swap_remove(segment) }
 
 pub fn file_name(number: Int) -> Text { "{number.zero_pad(6)}.segment" }
 
@@ -107,7 +139,7 @@ pub fn Segment.hide(edit self, space: Size) {
 
 // Fails if any later read of this segment could find damage that's there now.
 pub fn Segment.read_all(self) {
-  for position in 0..@blocks.size { _ = @read_block(position) }
+  for block in @blocks { _ = @read_block(block) }
 }
 
 // Returns the bytes that its entries take.
@@ -118,21 +150,46 @@ pub fn Segment.block_for(self, key: Key) -> Size {
   @blocks.partition_point(block => block.last < key)
 }
 
-// Returns a block's entries that aren't hidden, or none if `position` is past the last block.
-pub fn Segment.read_block(self, position: Size) -> List<Entry>? {
-  block = try @blocks.get(position)
+fn Segment.read_block(self, block: Block) -> List<Entry> {
   saved = read_extent(@file, block.extent)
-  var contents = bytes.try_decode<Contents>(saved) else fail Damaged { file: @file.name }
-  if not @hidden.is_empty() {
-    contents.entries.retain(entry => not @hidden.has(entry.key.space))
-  }
-
+  contents = bytes.try_decode<Contents>(saved) else fail Damaged { file: @file.name }
   contents.entries
 }
 
+fn Block.is_long(self) -> Bool { @extent.size > long_block_bytes }
+
+// Makes sure that `Fronts` has the block's front.
+fn Segment.keep_front(self, block: Block) {
+  if Fronts.has(@reference, block.extent.offset) { return }
+  var front = @read_block(block)
+  _ = front.pop()
+  Fronts.keep(@reference, block.extent.offset, front)
+}
+
+// Returns a block's entries that aren't hidden, though it may leave out those from `until` on.
+// Returns none if there's no such block, or it begins that late.
+pub fn Segment.entries_in(self, position: Size, until: read Key?) -> List<Entry>? {
+  block = try @blocks.get(position)
+  if until is some(end) and block.first >= end { return none }
+  var found = if block.is_long() and until is some(end) and block.last >= end {
+    @keep_front(block)
+    Fronts.entries(@reference, block.extent.offset)
+  } else {
+    @read_block(block)
+  }
+
+  if not @hidden.is_empty() { found.retain(entry => not @hidden.has(entry.key.space)) }
+  found
+}
+
 pub fn Segment.get(self, key: Key) -> Entry? {
-  position = @block_for(key)
-  if key < (try @blocks.get(position)).first { return none }
-  block = try @read_block(position)
-  copy try block.first_where(entry => entry.key == key)
+  block = try @blocks.get(@block_for(key))
+  if key < block.first or @hidden.has(key.space) { return none }
+  if block.is_long() and key != block.last {
+    @keep_front(block)
+    return Fronts.find(@reference, block.extent.offset, key)
+  }
+
+  found = @read_block(block)
+  copy try found.first_where(entry => entry.key == key)
 }

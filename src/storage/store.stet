@@ -108,7 +108,7 @@ pub fn create(path: Path, wait: Duration = usual_wait) {
   folder = io.Folder.open_to_edit(path)
   _turn = take_turn(folder, wait)
   head = read_head(folder) catch NoStore { .. } { Head {} }
-  for reference in head.segments { _ = segments.open(folder, reference) }
+  _opened = head.segments.map(reference => segments.open(folder, reference))
   save_head(folder, head)
   mark_as_store(folder)
 }
@@ -257,7 +257,7 @@ pub fn View.range(self, first: Key, take until: Key) -> Cursor {
     ahead: proof_only(Ahead { first, until }),
     recent: proof_only(@recent),
     cleared: proof_only(@cleared),
-    merge: Merge(recent, @segments, first),
+    merge: Merge(recent, @segments, first, until),
     until,
   }
 }

@@ -208,16 +208,12 @@ fn expect_reads(view: View, model: [List<u8>?], turn: Turn) {
   }
 }
 
-// No read of `varied_keys` comes near the damage, and only a freeing merges a segment this large.
+// No read of `varied_keys` meets the damage, and after the clearing only a freeing would merge it.
 fn save_damaged_block(edit writer: Writer) {
-  writer.change(
-    (edit transaction) => for number in 0..80 {
-      transaction.put(Key { space: 3, number }, List.filled(5000, u8(0)))
-    }
-  )
-
+  writer.change((edit transaction) => transaction.put(Key { space: 3 }, List.filled(100, u8(0))))
+  writer.change((edit transaction) => transaction.clear(4))
   var saved = io.read("d/000001.segment")
-  saved[300_000] ^= 1
+  saved[50] ^= 1
   io.save("d/000001.segment", saved)
 }
 
@@ -234,9 +230,9 @@ test "lookups and cursors agree with a plain list, during a change and after it"
   for turn in turns {
     writer.change((edit transaction) => {
       for at, write in turn.writes {
-        model[write.number] = write.byte.map(
-          byte => List.filled(if write.is_long { 5000 } else { Int(byte % 3) }, byte)
-        )
+        // The longest values make blocks whose fronts are kept.
+        sizes = if write.is_long { [5000, 40_000, 5000] } else { [0, 1, 2] }
+        model[write.number] = write.byte.map(byte => List.filled(sizes[byte % 3], byte))
         match model[write.number] {
           some(value) => transaction.put(varied_keys[write.number], value)
           none => transaction.remove(varied_keys[write.number])
