@@ -54,7 +54,10 @@ fn Source.next_key(self) -> read Key? { (try @pending.last()).key }
 
 // Returns the newest entry for the next key, which may be a removal.
 pub fn Merge.next(edit self) -> Entry? {
-  for edit source in @sources { source.refill(@until) }
+  for edit source in @sources {
+    if source.pending.is_empty() { source.refill(@until) }  // Most entries then need no call.
+  }
+
   position = try @newest_with_least_key()
   entry = try @sources[position].pending.pop()
   for edit older in @sources[position + 1..] {
