@@ -71,8 +71,7 @@ None.
   number, and no count.
 - A store that an earlier version wrote stays readable, with its indexes and unfinished builds. That
   version can go on using it until an index is dropped, or one on several fields is started if it
-  doesn't know of those. After that it can't even read it, and reports `head` as damaged. The first
-  version with `drop` does the same from the first try to get a drop's space back until one works.
+  doesn't know of those. After that it can't even read it, and reports `head` as damaged.
 - The usual merges of segments are part of saving an edit. So one that meets damage or a full disk
   fails that edit with exit code 3, unlike getting a drop's space back.
 - A command keeps to the folder that it opened. If that's moved or replaced meanwhile, a change that

@@ -583,3 +583,31 @@ test "reads of other keys go through a long entry once at most, wherever it is" 
   expect bytes_read() - before < long_size * 3 / 2
   expect writer.latest().get(long_key) is not none
 }
+
+// The head as the first version with `clear` declares it.
+data FirstClearedHead {
+  segments: List<segments.Reference> = [],
+  recent: List<Entry> = [],
+  cleared: List<Size> = [],
+  times_cleared: Map<Size, Size> = Map(),
+}
+
+FirstClearedHead is Bytes
+
+fn admits_first_version_with_clear() -> Bool {
+  sealed = io.read("d/head")
+  bytes.try_decode<FirstClearedHead>(unseal(sealed) else panic("this version saved it")) is not none
+}
+
+test "a version that would show what's unfreed is shut out just until that has been freed" {
+  var writer = four_spaces()
+  writer.change((edit transaction) => transaction.clear(2))
+  expect admits_first_version_with_clear()
+
+  for (max_file_size, is_freed) in [(1000, false), (1_000_000, true)] {
+    Fs.max_file_size = max_file_size
+    writer = open_writer("d", head_bytes: 0)
+    writer.change((edit transaction) => transaction.put(key(0), [1]))
+    expect admits_first_version_with_clear() == is_freed and space_sizes() == [300, 0, 300, 300]
+  }
+}
