@@ -1483,6 +1483,20 @@ test "verify reports damage to an unfinished index" with scenarios {
   })
 }
 
+test "verify reports damage to an unfinished index in a segment after the table's" with scenarios {
+  with_store(() => {
+    _ = depot("apply", long_notes("add", "a", count: 120))
+    _ = depot("build note --batch-size 19 --steps 1")
+    files = data_files()
+    (newest, _) = files[files.size - 2]
+    flip_bit(newest, saved => saved.size / 4)
+
+    // The damage is past the first segment, and where no read of the table meets it.
+    expect newest != files[0].0 and depot("search --count") == "120\n"
+    expect run_command("d verify") == damaged(newest)
+  })
+}
+
 // Between them these read every record, and end by merging every segment.
 const thorough_commands: List<Text> = [
   "list",

@@ -518,6 +518,21 @@ test "no read meets damage that the check of the files passes, wherever it is" {
   expect passed > 10  // Damage to what was cleared does no harm.
 }
 
+test "the check of the files finds damage in any segment" {
+  create("d")
+  var writer = open_writer("d", head_bytes: 0)
+  for number, size in [9000, 3000, 1000] {
+    writer.change((edit transaction) => transaction.put(key(number), List.filled(size, u8(0))))
+  }
+
+  path: Path = "d/{segment_names()[each(0..3)]}"
+  var saved = io.read(path)
+  saved[500] ^= 1
+  io.save(path, saved)
+  view = open("d")
+  expect view.check_files() fails Damaged { file: path.display() }
+}
+
 test "after a clearing, a change that fits on the disk is saved, however little room is left over" {
   room = each(200..=600)
   create("d")
