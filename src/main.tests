@@ -1661,6 +1661,23 @@ test "a build's steps go on, though there's no room to get a drop's space back" 
   })
 }
 
+test "an index that's rebuilt and dropped again while its space waits leaves nothing to the next"
+    with scenarios {
+  with_dropped_indexes(() => {
+    (name, sound) = data_files()[0]
+    flip_bit(name, saved => saved.find_bytes("50aaa"))
+
+    // The second build's segment is large enough to stay out of the edit's merge.
+    expect run_command("d build note --batch-size 40 --steps 1").exit_code == 0
+    expect depot("drop note") == "note: dropped\n" and large_edit_complains("B")
+    expect depot("delete 2") == "deleted 2\n"
+
+    write_file("d/{name}", sound)
+    expect depot("build note") == "note: ready\n"
+    expect found("note 2{"a".repeat(4100)}") == "[] from the index"
+  })
+}
+
 test "whatever fails while editors race and a drop's space comes back, no edit is lost"
     with scenarios {
   set_time_limit(120s)

@@ -562,6 +562,20 @@ test "what a killed freeing left is removed before the next change needs the roo
   expect open("d").get(key(1)) == [7] and not io.exists("d/{left}")
 }
 
+test "a space that's cleared again while it's unfreed shows nothing of the segments in between" {
+  var writer = four_spaces()
+  Fs.max_file_size = 10_000
+  for size in [3000, 1000] {
+    writer.change((edit transaction) => transaction.clear(2))
+    writer.change((edit transaction) => {
+      transaction.put(Key { space: 2, number: size }, List.filled(size, u8(1)))
+    })
+  }
+
+  expect segment_names().size == 3 and space_sizes() == [300, 1, 300, 300]
+  expect open("d").get(Key { space: 2, number: 3000 }) is none
+}
+
 fn bytes_read() -> Int {
   Disk.read_at.calls.sum(call => if call.result is :ok(size) { size } else { 0 })
 }
