@@ -77,7 +77,7 @@ pub fn Progress.batch_limit(self, size: BatchSize, previous: Progress?) -> Batch
 
   (:scanning(now), some(:scanning(was))) = (self, previous) else return size
 
-  // The count can fall if a backup is restored, or an earlier version takes a step.
+  // The count can fall if a backup is restored, or a version before `Scan.added` takes a step.
   added = max(now.added - was.added, 0)
   size.checked_add(added) else Int.max_value()  // No table is that large, so this takes it all.
 }

@@ -8,6 +8,7 @@ import server/scenarios {
 }
 import ./build_rules { Effect }
 import ./entry_texts
+import ./storage/heads
 
 // Runs a test's commands on a machine that has an empty store in d.
 fn with_store(scene: fn()) {
@@ -1079,19 +1080,19 @@ test "an index that has an order under another's values is reported, and never r
   })
 }
 
-fn admits_old_versions() -> Bool {
-  main_host().run_function(() => store.admits_old_versions("d"))
+fn admits_versions_before_bar() -> Bool {
+  main_host().run_function(() => heads.admits_versions_before_bar("d"))
 }
 
-test "whatever fails, old versions are barred just when an index on several fields has been started"
+test "whatever fails, the bar is set just when an index on several fields has been started"
     with scenarios {
   set_time_limit(120s)
   with_half_built_index(() => {
-    expect admits_old_versions()
+    expect admits_versions_before_bar()
     _ = simulate(() => run_command("d build tram,status --batch-size 1 --steps 1"))
     power_loss()
     _ = depot("apply", large_update(1, "C"))
-    expect admits_old_versions() == not depot("status").contains("tram,status")
+    expect admits_versions_before_bar() == not depot("status").contains("tram,status")
   })
 }
 
@@ -1249,7 +1250,7 @@ test "a drop that's refused changes nothing" with scenarios {
       expect (ended.exit_code, ended.stdout) == (2, "")
     }
 
-    expect data_files() == before and admits_old_versions()
+    expect data_files() == before and admits_versions_before_bar()
     expect run_command("e drop tram") == failure(3, "there's no store in e: make one with init")
   })
 }
@@ -1328,7 +1329,7 @@ test "the indexes that the first version wrote can be dropped" with scenarios {
       expect depot("status").trim() == others
     }
 
-    expect not main_host().run_function(() => store.admits_version_before_clear("d"))
+    expect not main_host().run_function(() => heads.admits_versions_before_cleared("d"))
     for field in Field.all { _ = depot("build {field.name}") }
     expect_golden_orders()
   })

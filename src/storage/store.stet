@@ -6,12 +6,12 @@
 //
 // The folder is opened once, and its files are reached through that handle. Its path could come to
 // lead to another store at any moment, as when a backup is put in its place.
-import bytes { Bytes }
 import file_changes
 import io
 import sorted { SortedMap }
-import ./checksums { Damaged, seal, unseal }
+import ./checksums { Damaged }
 import ./entries { Entry, Key }
+import ./heads { Head, NoStore, make_like_head, mark_as_store }
 import ./merging { Merge }
 import ./model { Ahead, Contents, Older, is_cleared, is_written, reads_agree }
 import ./segments { Segment }
@@ -20,20 +20,11 @@ import ./unfreed { Unfreed }
 // Every change rewrites the head, so its entries move to a segment once they're larger than this.
 const usual_head_bytes = 64 * 1024
 
-// This empty file says that the folder has had a head, so that a lost one is noticed.
-const marker = "store.marker"
-
 // How long a writer waits for each turn, unless it's told otherwise.
 pub const usual_wait = 30s
 
 // How long a writer that has failed to free what was cleared goes without trying again.
 const rest_after_failure = 1m
-
-pub data NoStore { folder: Text }
-
-pub NoStore is Shown {
-  fn text(self) -> LogLine { "there's no store in {@folder}: make one with init" }
-}
 
 pub data Moved { folder: Text }
 
@@ -49,43 +40,6 @@ pub Busy is Shown {
   fn text(self) -> LogLine { "the store in {@folder} is busy: gave up waiting for a turn" }
 }
 
-// The oldest segment comes first. Whatever the segments have in the spaces `cleared` no longer
-// counts. With the next segment, which may have new entries in them, those spaces move to
-// `unfreed`. `times_cleared` says how often each space has ever been cleared.
-data Head {
-  segments: List<segments.Reference> = [],
-  recent: List<Entry> = [],
-  cleared: List<Size> = [],
-  times_cleared: Map<Size, Size> = Map(),
-  unfreed: Unfreed = Unfreed {},
-  bars_old_versions: Bool = false,
-}
-
-// Old versions can't read a field that they don't know, even if it's false. So that one is saved by
-// putting `bar` before the rest. No encoded value begins with that byte, so they refuse the head.
-Head is Bytes {
-  is_saved = true
-  skip bars_old_versions
-}
-
-const bar: [u8] = [0xff]
-
-// A head is saved as this until a space has been cleared, and is read as a `Head` all the same.
-// From then on it has fields that the versions which would ignore a clearing can't read.
-data ShortHead { segments: [segments.Reference], recent: [Entry] }
-
-ShortHead is Bytes
-
-// Likewise, it's saved as this while nothing is unfreed.
-data FreedHead {
-  segments: [segments.Reference],
-  recent: [Entry],
-  cleared: [Size],
-  times_cleared: Map<Size, Size>,
-}
-
-FreedHead is Bytes
-
 // The store as it was at one moment. Other processes' later changes don't show in it.
 pub type View {
   folder: io.Folder,
@@ -94,7 +48,7 @@ pub type View {
   cleared: List<Size> = [],
   times_cleared: Map<Size, Size> = Map(),
   unfreed: Unfreed = Unfreed {},
-  pub readonly bars_old_versions: Bool = false,
+  pub readonly has_bar: Bool = false,
 }
   claim @recent.is_valid()
 
@@ -107,21 +61,10 @@ pub fn create(path: Path, wait: Duration = usual_wait) {
   io.make_folders(path)
   folder = io.Folder.open_to_edit(path)
   _turn = take_turn(folder, wait)
-  head = read_head(folder) catch NoStore { .. } { Head {} }
+  head = heads.read(folder) catch NoStore { .. } { Head {} }
   _opened = head.segments.map(reference => segments.open(folder, reference))
-  save_head(folder, head)
+  heads.save(folder, head)
   mark_as_store(folder)
-}
-
-// The folder has to have a head.
-fn mark_as_store(folder: io.Folder) {
-  if folder.exists(marker) { return }
-
-  // An init may have been killed before its sync. If a power cut then kept the marker and not the
-  // head, a store that was never made would count as damaged.
-  folder.sync()
-  make_like_head(folder, marker)
-  folder.sync()
 }
 
 pub fn open(path: Path) -> View {
@@ -137,11 +80,11 @@ fn view_of(take folder: io.Folder) -> View {
 }
 
 fn View.refresh(edit self) {
-  var head = read_head(@folder)
+  var head = heads.read(@folder)
   loop {
     @open_segments(head) catch Damaged(damage) {
       // A writer may have merged the segment away since the head was read.
-      latest = read_head(@folder)
+      latest = heads.read(@folder)
       if latest.segments == head.segments { fail damage }
       head = latest
       continue
@@ -150,7 +93,7 @@ fn View.refresh(edit self) {
     break
   }
 
-  @bars_old_versions = head.bars_old_versions
+  @has_bar = head.has_bar
   @cleared = head.cleared
   @times_cleared = head.times_cleared
   @unfreed = head.unfreed
@@ -175,42 +118,6 @@ fn View.open_segments(edit self, head: Head) {
   }
 
   @segments.truncate(head.segments.size)
-}
-
-fn read_head(folder: io.Folder) -> Head {
-  damaged = Damaged { file: folder.name_of("head") }
-  sealed = folder.read("head") catch io.Error { reason: :missing, .. } {
-    if not folder.list_names().any(name => name == marker or segments.is_file_name(name)) {
-      fail NoStore { folder: folder.name }
-    }
-
-    // The store may have been made just now, since readers take no lock.
-    folder.read("head") catch io.Error { reason: :missing, .. } { fail damaged }
-  }
-
-  saved = unseal(sealed) else fail damaged
-  head = bytes.try_decode<Head>(saved.strip_prefix(bar) else saved) else fail damaged
-  Head { ..head, bars_old_versions: saved.starts_with(bar) }
-}
-
-fn save_head(folder: io.Folder, head: Head) {
-  encoded = if head.times_cleared.is_empty() {
-    bytes.encode(ShortHead { segments: head.segments, recent: head.recent })
-  } else if head.unfreed.is_empty() {
-    Head { segments: listed, recent, cleared, times_cleared, .. } = head
-    bytes.encode(FreedHead { segments: listed, recent, cleared, times_cleared })
-  } else {
-    bytes.encode(head)
-  }
-
-  folder.save("head", seal(if head.bars_old_versions { concat([bar, encoded]) } else { encoded }))
-}
-
-// Makes an empty file with the head's permissions, unless the name is taken. Mechanics may have
-// accounts of their own, so who can use a file mustn't depend on which of them made it. Saving over
-// a file keeps its permissions.
-fn make_like_head(folder: io.Folder, name: Str) {
-  _ = folder.create_new(name, replacing: "head") catch io.Error { reason: :exists, .. } { return }
 }
 
 pub fn View.get(self, key: Key) -> List<u8>? {
@@ -329,8 +236,8 @@ pub fn Transaction.remove(edit self, take key: Key) {
 }
 
 // Removes every key in the space, in a time that doesn't depend on how many the segments have. They
-// leave the disk after the next segment, or a later one. From this change on, the versions that
-// came before this function can't use the store.
+// leave the disk after the next segment, or a later one. From this change on, the versions before
+// `Head.cleared` can't use the store.
 pub fn Transaction.clear(edit self, space: Size) {
   claim every older: Older { is_cleared(old @contents(older), @contents(older), space) }
 
@@ -340,13 +247,13 @@ pub fn Transaction.clear(edit self, space: Size) {
   @view.times_cleared[space] = @view.count_clearings(space) + 1
 }
 
-// From this change on, the versions that came before this function can't use the store. That goes
-// for a running one too, since each of its changes begins by reading the head.
-pub fn Transaction.bar_old_versions(edit self) {
-  claim @view.bars_old_versions
+// From this change on, the versions before the bar can't use the store. That goes for a running one
+// too, since each of its changes begins by reading the head.
+pub fn Transaction.set_bar(edit self) {
+  claim @view.has_bar
   claim every older: Older { identical(@contents(older), old @contents(older)) }
 
-  @view.bars_old_versions = true
+  @view.has_bar = true
 }
 
 // One process's handle for changing the store. `failed_at` is when it last failed to free what was
@@ -391,7 +298,9 @@ pub fn Writer.change<T: Owned, E>(edit self, work: fn(edit Transaction) -> T fai
   _turn = take_turn(@transaction.view.folder, @wait)
   check_still_at(@path, @transaction.view.folder)
   @transaction.view.refresh()
-  mark_as_store(@transaction.view.folder)  // An earlier version or a killed init leaves no marker.
+
+  // A killed init leaves no marker, and nor do the versions before the marker.
+  mark_as_store(@transaction.view.folder)
   cleared_before = @transaction.view.times_cleared
   outcome = work(edit @transaction)
 
@@ -408,7 +317,7 @@ fn Writer.save(edit self, head_bytes: Int) {
   claim before View.free_cleared(_) { View.commit returned _ }
 
   // No segment is removed until a head that doesn't need it is durable.
-  claim before remove_unused_files(_, _, head) { last save_head(_, head) returned _ }
+  claim before remove_unused_files(_, _, head) { last heads.save(_, head) returned _ }
 
   // A writer that was killed while it was freeing may have left the disk full.
   if not @transaction.view.unfreed.is_empty() { @remove_half_written() }
@@ -468,7 +377,7 @@ fn View.commit(self, head_bytes: Int, may_free: Bool) -> Spilled? {
   recent = @recent_entries()
   var head = Head { ..@empty_head(), unfreed: @unfreed }
   if saved_size(recent) <= head_bytes {
-    save_head(@folder, Head { ..head, segments: references(@segments), recent, cleared: @cleared })
+    heads.save(@folder, Head { ..head, segments: references(@segments), recent, cleared: @cleared })
     return none
   }
 
@@ -476,7 +385,7 @@ fn View.commit(self, head_bytes: Int, may_free: Bool) -> Spilled? {
   should_free = may_free and head.unfreed.start_try(@next_number())
   kept = max(count_to_keep(@segments, saved_size(recent)), head.unfreed.segment_count())
   head.segments = @spill(recent, kept)
-  save_head(@folder, head)
+  heads.save(@folder, head)
   Spilled { head, should_free }
 }
 
@@ -485,14 +394,12 @@ fn View.commit(self, head_bytes: Int, may_free: Bool) -> Spilled? {
 fn View.free_cleared(edit self) -> Head {
   @refresh()
   head = Head { ..@empty_head(), segments: @spill(@recent_entries(), 0) }
-  save_head(@folder, head)
+  heads.save(@folder, head)
   head
 }
 
 // Returns a head that has only what's kept for good.
-fn View.empty_head(self) -> Head {
-  Head { times_cleared: @times_cleared, bars_old_versions: @bars_old_versions }
-}
+fn View.empty_head(self) -> Head { Head { times_cleared: @times_cleared, has_bar: @has_bar } }
 
 fn View.recent_entries(self) -> List<Entry> {
   @recent.iter().map((key, value) => Entry { key, value })
@@ -554,8 +461,8 @@ fn remove_unused_files(folder: io.Folder, path: Path, head: Head) {
 }
 
 // A writer's turn lasts until these are dropped. The lock on the folder holds even if someone
-// removes the lock files. The one on `writer.lock` is the one that earlier versions wait for, and
-// that other machines can see on a network disk.
+// removes the lock files. The one on `writer.lock` is for the versions before the folder's lock,
+// and for other machines, which can see it on a network disk.
 type Locks { file: io.File, folder: io.Lock }
 
 // Waiters for a lock aren't served in order, so a writer that makes change after change, as a build

@@ -4,14 +4,14 @@ import tasks
 
 with Fs, Disk, FileInfo, FileControl = FakeDisk.new()
 
-fn key(number: Int) -> Key { Key { space: 1, number } }
+pub fn key(number: Int) -> Key { Key { space: 1, number } }
 
 fn new_writer() -> Writer {
   create("d")
   open_writer("d")
 }
 
-data Abandoned {}
+pub data Abandoned {}
 
 test "a change is seen by later views, and not by earlier ones" {
   var writer = new_writer()
@@ -116,7 +116,7 @@ fn segment_names() -> List<Text> {
   io.list_names("d").filter(name => name.ends_with(".segment"))
 }
 
-fn read_range(view: View, first: Int, until: Int) -> List<(Int, List<u8>)> {
+pub fn read_range(view: View, first: Int, until: Int) -> List<(Int, List<u8>)> {
   var found = List<(Int, List<u8>)>(), cursor = view.range(key(first), key(until))
   while cursor.next() is some((found_key, value)) { found.push((found_key.number, value)) }
   found
@@ -364,39 +364,8 @@ test "every file has the store's own mode and group, whoever makes it" {
   }
 }
 
-// The head as old versions declare it.
-data OldHead { segments: List<segments.Reference> = [], recent: List<Entry> = [] }
-
-OldHead is Bytes
-
-// Whether an old version would get past its read of the head.
-pub fn admits_old_versions(folder: Path) -> Bool {
-  sealed = io.read("{folder}/head")
-  bytes.try_decode<OldHead>(unseal(sealed) else panic("this version saved it")) is not none
-}
-
-test "old versions can use a store until a change bars them, and never after" {
-  create("d")
-  head_bytes = each(0, 1000)
-  var writer = open_writer("d", head_bytes: head_bytes)
-  var running = open_writer("d", head_bytes: head_bytes)
-  expect writer.change((edit transaction) => {
-    transaction.bar_old_versions()
-    if transaction.view.bars_old_versions { fail Abandoned {} }
-  }) fails Abandoned {}
-
-  writer.change((edit transaction) => transaction.put(key(1), [1]))
-  expect admits_old_versions("d")
-
-  writer.change((edit transaction) => transaction.bar_old_versions())
-  expect not admits_old_versions("d")
-  running.change((edit transaction) => transaction.put(key(2), [2]))
-  create("d")
-  expect not admits_old_versions("d") and read_range(open("d"), 0, 9) == [(1, [1]), (2, [2])]
-}
-
 // Makes a store whose one segment has 300 keys in each of the spaces 1 to 4, over many blocks.
-fn four_spaces() -> Writer {
+pub fn four_spaces() -> Writer {
   create("d")
   var writer = open_writer("d", head_bytes: 100)
   writer.change(
@@ -411,7 +380,7 @@ fn four_spaces() -> Writer {
 }
 
 // Returns how many keys a cursor finds in each of the spaces 1 to 4.
-fn space_sizes() -> List<Int> {
+pub fn space_sizes() -> List<Int> {
   view = open("d")
   var sizes: List<Int> = [0, 0, 0, 0], cursor = view.range(entries.least_key, Key { space: 5 })
   while cursor.next() is some((found, _)) { sizes[found.space - 1] += 1 }
@@ -467,28 +436,6 @@ test "each clearing that's saved is counted for good, and one that fails changes
   }
 
   expect space_sizes() == [300, 0, 300, 300]
-}
-
-// Whether the last version before `clear` would get past its read of the head. It knew of `bar`.
-pub fn admits_version_before_clear(folder: Path) -> Bool {
-  sealed = io.read("{folder}/head")
-  saved = unseal(sealed) else panic("this version saved it")
-  bytes.try_decode<OldHead>(saved.strip_prefix(bar) else saved) is not none
-}
-
-test "versions that would ignore a clearing can use a store until the first, and never after" {
-  var writer = four_spaces()
-  if each(false, true) {
-    writer.change((edit transaction) => transaction.bar_old_versions())
-  }
-
-  expect admits_version_before_clear("d")
-
-  writer.change((edit transaction) => transaction.clear(2))
-  expect not admits_version_before_clear("d") and not admits_old_versions("d")
-  writer.change((edit transaction) => transaction.put(key(0), List.filled(200, u8(1))))
-  create("d")
-  expect not admits_version_before_clear("d") and not admits_old_versions("d")
 }
 
 test "no read meets damage that the check of the files passes, wherever it is" {
@@ -611,32 +558,4 @@ test "reads of other keys go through a long entry once at most, wherever it is" 
 
   expect bytes_read() - before < long_size * 3 / 2
   expect writer.latest().get(long_key) is not none
-}
-
-// The head as the first version with `clear` declares it.
-data FirstClearedHead {
-  segments: List<segments.Reference> = [],
-  recent: List<Entry> = [],
-  cleared: List<Size> = [],
-  times_cleared: Map<Size, Size> = Map(),
-}
-
-FirstClearedHead is Bytes
-
-fn admits_first_version_with_clear() -> Bool {
-  sealed = io.read("d/head")
-  bytes.try_decode<FirstClearedHead>(unseal(sealed) else panic("this version saved it")) is not none
-}
-
-test "a version that would show what's unfreed is shut out just until that has been freed" {
-  var writer = four_spaces()
-  writer.change((edit transaction) => transaction.clear(2))
-  expect admits_first_version_with_clear()
-
-  for (max_file_size, is_freed) in [(1000, false), (1_000_000, true)] {
-    Fs.max_file_size = max_file_size
-    writer = open_writer("d", head_bytes: 0)
-    writer.change((edit transaction) => transaction.put(key(0), [1]))
-    expect admits_first_version_with_clear() == is_freed and space_sizes() == [300, 0, 300, 300]
-  }
 }
