@@ -4,8 +4,9 @@ import system
 import ./fields { Fields }
 import ./invariant { is_in_step }
 import ./records { has_no_trace, only_changes_index, progress_in, times_dropped }
+import ./storage/locks { Busy }
 import ./storage/model { Older, reads_agree }
-import ./storage/store { Busy, Transaction, Writer }
+import ./storage/store { Transaction, Writer }
 
 pub data NoIndex { fields: Fields }
 

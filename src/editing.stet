@@ -6,8 +6,9 @@ import ./entry_texts { text_of }
 import ./fields { Fields }
 import ./orders { Edit, Order, OrderId, Refusal, after_edits }
 import ./records { Index, are_indexes_of, only_changes_index, order_in, progress_in, same_orders }
+import ./storage/locks { Busy }
 import ./storage/model { Older, reads_agree }
-import ./storage/store { Busy, Transaction, Writer }
+import ./storage/store { Transaction, Writer }
 
 // The first `saved` edits are durable. If there's a refusal, it's of the one after them.
 pub data Outcome { saved: Size, refusal: Refusal? }

@@ -18,6 +18,7 @@ import ./orders { Deletion, Edit, Field, Order, OrderId, Refusal, Update }
 import ./queries
 import ./records { Index }
 import ./searching
+import ./storage/locks
 import ./storage/store { View, Writer }
 
 // No command can make an index ready unless it has just been found to match the table.
@@ -81,7 +82,7 @@ data Build {
 }
 
 data Turns {
-  wait: Seconds = store.usual_wait.seconds(),  // give up after waiting this long for one turn
+  wait: Seconds = locks.usual_wait.seconds(),  // give up after waiting this long for one turn
 }
 
 Turns is cli.Cli { wait as "--wait SECONDS" }

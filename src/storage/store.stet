@@ -12,6 +12,7 @@ import sorted { SortedMap }
 import ./checksums { Damaged }
 import ./entries { Entry, Key }
 import ./heads { Head, NoStore, make_like_head, mark_as_store }
+import ./locks { take_turn, usual_wait }
 import ./merging { Merge }
 import ./model { Ahead, Contents, Older, is_cleared, is_written, reads_agree }
 import ./segments { Segment }
@@ -19,9 +20,6 @@ import ./unfreed { Unfreed }
 
 // Every change rewrites the head, so its entries move to a segment once they're larger than this.
 const usual_head_bytes = 64 * 1024
-
-// How long a writer waits for each turn, unless it's told otherwise.
-pub const usual_wait = 30s
 
 // How long a writer that has failed to free what was cleared goes without trying again.
 const rest_after_failure = 1m
@@ -32,12 +30,6 @@ pub Moved is Shown {
   fn text(self) -> LogLine {
     "the store in {@folder} was moved or replaced while this command ran"
   }
-}
-
-pub data Busy { folder: Text }
-
-pub Busy is Shown {
-  fn text(self) -> LogLine { "the store in {@folder} is busy: gave up waiting for a turn" }
 }
 
 // The store as it was at one moment. Other processes' later changes don't show in it.
@@ -458,43 +450,4 @@ fn remove_unused_files(folder: io.Folder, path: Path, head: Head) {
 
   // This can only go by the path. It removes nothing that's in use, so it can't harm another store.
   _ = file_changes.remove_temps(path)
-}
-
-// A writer's turn lasts until these are dropped. The lock on the folder holds even if someone
-// removes the lock files. The one on `writer.lock` is for the versions before the folder's lock,
-// and for other machines, which can see it on a network disk.
-type Locks { file: io.File, folder: io.Lock }
-
-// Waiters for a lock aren't served in order, so a writer that makes change after change, as a build
-// does, could keep the others out. Whoever is next holds `queue.lock` while it waits, and that
-// stops the last writer from taking another turn first.
-fn take_turn(folder: io.Folder, wait: Duration) -> Locks {
-  deadline = Clock.monotonic() + wait
-  _next = lock(folder, "queue.lock", deadline)
-  file = lock(folder, "writer.lock", deadline)
-  Locks { file, folder: keep_trying(folder, deadline, time => folder.lock(time)) }
-}
-
-// The lock lasts until the file is dropped.
-fn lock(folder: io.Folder, name: Str, deadline: MonotonicTime) -> io.File {
-  make_like_head(folder, name)
-  file = folder.open_to_write(name, durable: false)
-  keep_trying(folder, deadline, time => file.lock(time))
-  file
-}
-
-// `attempt` waits for a lock, for the time that it's given. After a second, such a wait looks less
-// and less often, and so would lose turn after turn to newer ones. So each is kept short.
-fn keep_trying<T: Owned>(
-  folder: io.Folder,
-  deadline: MonotonicTime,
-  attempt: fn(Duration) -> T fails io.Error,
-) -> T {
-  loop {
-    time = (deadline - Clock.monotonic()).clamp(0s, 500ms)
-    return attempt(time) catch io.Error { reason: :busy, .. } {
-      if Clock.monotonic() >= deadline { fail Busy { folder: folder.name } }
-      continue
-    }
-  }
 }
