@@ -159,7 +159,7 @@ pub fn set_progress(edit transaction: Transaction, fields: Fields, to: Progress)
 
   // The versions before the bar know only of indexes on one field, so their edits would leave this
   // one behind.
-  claim fields.size() == 1 or transaction.view.has_bar
+  claim fields.size() == 1 or transaction.view.has_bar()
 
   if fields.size() > 1 { transaction.set_bar() }
   transaction.put(progress_key(fields), bytes.encode(to))

@@ -29,6 +29,9 @@ internal data Head {
   has_bar: Bool = false,
 }
 
+// Numbers only rise, so no head has ever listed a segment with this one.
+internal fn Head.next_segment_number(self) -> Int { (@segments.last()?.number else 0) + 1 }
+
 // As a field, `has_bar` would shut the versions before it out even while it's false.
 Head is Bytes {
   is_saved = true

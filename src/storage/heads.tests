@@ -46,7 +46,7 @@ test "the versions before the bar can use a store until a change sets it, and ne
   var running = open_writer("d", head_bytes: head_bytes)
   expect writer.change((edit transaction) => {
     transaction.set_bar()
-    if transaction.view.has_bar { fail Abandoned {} }
+    if transaction.view.has_bar() { fail Abandoned {} }
   }) fails Abandoned {}
 
   writer.change((edit transaction) => transaction.put(key(1), [1]))

@@ -33,19 +33,19 @@ pub Moved is Shown {
 }
 
 // The store as it was at one moment. Other processes' later changes don't show in it.
+//
+// `segments` are those that the head lists, opened. The head's recent entries have been moved out
+// of it into `recent`, where they can be looked up and changed.
 pub type View {
   folder: io.Folder,
+  head: Head,
   segments: List<Segment>,
   recent: SortedMap<Key, List<u8>?>,
-  cleared: List<Size> = [],
-  times_cleared: Map<Size, Size> = Map(),
-  unfreed: Unfreed = Unfreed {},
-  pub readonly has_bar: Bool = false,
 }
   claim @recent.is_valid()
 
 pub spec fn View.contents(self, older: Older) -> Contents {
-  Contents { recent: @recent, cleared: @cleared, older }
+  Contents { recent: @recent, cleared: @head.cleared, older }
 }
 
 // Makes an empty store, unless the folder has one already. It fails if that one has lost a file.
@@ -66,7 +66,7 @@ pub fn open(path: Path) -> View {
 }
 
 fn view_of(take folder: io.Folder) -> View {
-  var view = View { folder, segments: [], recent: SortedMap.new() }
+  var view = View { folder, head: Head {}, segments: [], recent: SortedMap.new() }
   view.refresh()
   view
 }
@@ -85,12 +85,9 @@ fn View.refresh(edit self) {
     break
   }
 
-  @has_bar = head.has_bar
-  @cleared = head.cleared
-  @times_cleared = head.times_cleared
-  @unfreed = head.unfreed
   @recent.clear()
-  for entry in take head.recent { _ = @recent.put(entry.key, entry.value) }
+  for entry in replace(edit head.recent, []) { _ = @recent.put(entry.key, entry.value) }
+  @head = head
 }
 
 // Keeps the segments that are open already, since they never change.
@@ -128,7 +125,9 @@ pub fn View.check_files(self) {
 }
 
 // Returns how often the space has been cleared since the store was made.
-pub fn View.count_clearings(self, space: Size) -> Size { @times_cleared.get(space) else 0 }
+pub fn View.count_clearings(self, space: Size) -> Size { @head.times_cleared.get(space) else 0 }
+
+pub fn View.has_bar(self) -> Bool { @head.has_bar }
 
 // Reads a range of keys in order, a block at a time.
 pub type Cursor {
@@ -155,7 +154,7 @@ pub fn View.range(self, first: Key, take until: Key) -> Cursor {
   Cursor {
     ahead: proof_only(Ahead { first, until }),
     recent: proof_only(@recent),
-    cleared: proof_only(@cleared),
+    cleared: proof_only(@head.cleared),
     merge: Merge(recent, @segments, first, until),
     until,
   }
@@ -234,18 +233,18 @@ pub fn Transaction.clear(edit self, space: Size) {
   claim every older: Older { is_cleared(old @contents(older), @contents(older), space) }
 
   @view.recent.retain((key, _) => key.space != space)
-  @view.cleared.push_unique(space)
+  @view.head.cleared.push_unique(space)
   for edit segment in @view.segments { segment.hide(space) }
-  @view.times_cleared[space] = @view.count_clearings(space) + 1
+  @view.head.times_cleared[space] = @view.count_clearings(space) + 1
 }
 
 // From this change on, the versions before the bar can't use the store. That goes for a running one
 // too, since each of its changes begins by reading the head.
 pub fn Transaction.set_bar(edit self) {
-  claim @view.has_bar
+  claim @view.has_bar()
   claim every older: Older { identical(@contents(older), old @contents(older)) }
 
-  @view.has_bar = true
+  @view.head.has_bar = true
 }
 
 // One process's handle for changing the store. `failed_at` is when it last failed to free what was
@@ -293,11 +292,11 @@ pub fn Writer.change<T: Owned, E>(edit self, work: fn(edit Transaction) -> T fai
 
   // A killed init leaves no marker, and nor do the versions before the marker.
   mark_as_store(@transaction.view.folder)
-  cleared_before = @transaction.view.times_cleared
+  cleared_before = @transaction.view.head.times_cleared
   outcome = work(edit @transaction)
 
   // A clearing has to be quick, so it leaves the next segment to a later change.
-  has_cleared = @transaction.view.times_cleared != cleared_before
+  has_cleared = @transaction.view.head.times_cleared != cleared_before
   @save(if has_cleared { Int.max_value() } else { @head_bytes })
   outcome
 }
@@ -312,7 +311,7 @@ fn Writer.save(edit self, head_bytes: Int) {
   claim before remove_unused_files(_, _, head) { last heads.save(_, head) returned _ }
 
   // A writer that was killed while it was freeing may have left the disk full.
-  if not @transaction.view.unfreed.is_empty() { @remove_half_written() }
+  if not @transaction.view.head.unfreed.is_empty() { @remove_half_written() }
 
   is_resting = @failed_at is some(time) and Clock.monotonic() - time < rest_after_failure
   spilled = @transaction.view.commit(head_bytes, may_free: not is_resting) else return
@@ -331,7 +330,7 @@ fn Writer.save(edit self, head_bytes: Int) {
 
 // Removes what a writer left of the next segment. The view has to have the latest head.
 fn Writer.remove_half_written(edit self) {
-  name = segments.file_name(@transaction.view.next_number())
+  name = segments.file_name(@transaction.view.head.next_segment_number())
   {
     @transaction.view.folder.remove(name, durable: false)
     _ = file_changes.remove_temps(@path)
@@ -367,14 +366,14 @@ fn View.commit(self, head_bytes: Int, may_free: Bool) -> Spilled? {
   claim if succeeds { io.Folder.save returned _ and io.Folder.save never failed }
 
   recent = @recent_entries()
-  var head = Head { ..@empty_head(), unfreed: @unfreed }
   if saved_size(recent) <= head_bytes {
-    heads.save(@folder, Head { ..head, segments: references(@segments), recent, cleared: @cleared })
+    heads.save(@folder, Head { ..@head, recent })
     return none
   }
 
-  head.unfreed.add(@cleared, @segments.size)
-  should_free = may_free and head.unfreed.start_try(@next_number())
+  var head = Head { ..@head, cleared: [] }
+  head.unfreed.add(@head.cleared, @segments.size)
+  should_free = may_free and head.unfreed.start_try(@head.next_segment_number())
   kept = max(count_to_keep(@segments, saved_size(recent)), head.unfreed.segment_count())
   head.segments = @spill(recent, kept)
   heads.save(@folder, head)
@@ -385,13 +384,11 @@ fn View.commit(self, head_bytes: Int, may_free: Bool) -> Spilled? {
 // it saves.
 fn View.free_cleared(edit self) -> Head {
   @refresh()
-  head = Head { ..@empty_head(), segments: @spill(@recent_entries(), 0) }
+  merged = @spill(@recent_entries(), 0)
+  head = Head { ..@head, segments: merged, cleared: [], unfreed: Unfreed {} }
   heads.save(@folder, head)
   head
 }
-
-// Returns a head that has only what's kept for good.
-fn View.empty_head(self) -> Head { Head { times_cleared: @times_cleared, has_bar: @has_bar } }
 
 fn View.recent_entries(self) -> List<Entry> {
   @recent.iter().map((key, value) => Entry { key, value })
@@ -399,17 +396,10 @@ fn View.recent_entries(self) -> List<Entry> {
 
 fn saved_size(recent: [Entry]) -> Int { recent.sum(entry => entry.saved_size()) }
 
-fn references(listed: [Segment]) -> List<segments.Reference> {
-  listed.map(segment => segment.reference)
-}
-
-// Numbers only rise, so no head has ever listed a segment with this one.
-fn View.next_number(self) -> Int { (@segments.last()?.reference.number else 0) + 1 }
-
 // Merges the recent entries and all but the oldest `kept` segments into a new one. Returns the
 // segments that the next head has to list.
 fn View.spill(self, take recent: List<Entry>, kept: Size) -> List<segments.Reference> {
-  number = @next_number()
+  number = @head.next_segment_number()
   name = segments.file_name(number)
   @folder.remove(name, durable: false)  // A killed writer may have left one.
   make_like_head(@folder, name)
@@ -426,7 +416,7 @@ fn View.spill(self, take recent: List<Entry>, kept: Size) -> List<segments.Refer
     },
   )
 
-  references(@segments[..kept]) + [written]
+  @head.segments[..kept] + [written]
 }
 
 // Returns how many of the oldest segments to leave out of a merge. Each has to be over twice the
