@@ -297,12 +297,12 @@ pub fn Writer.change<T: Owned, E>(edit self, work: fn(edit Transaction) -> T fai
 
   // A clearing has to be quick, so it leaves the next segment to a later change.
   has_cleared = @transaction.view.head.times_cleared != cleared_before
-  @save(if has_cleared { Int.max_value() } else { @head_bytes })
+  @save(may_spill: not has_cleared)
   outcome
 }
 
 // Saves the change, and then gets back what disk space it can.
-fn Writer.save(edit self, head_bytes: Int) {
+fn Writer.save(edit self, may_spill: Bool) {
   // Nothing but the change's own saving can fail it, and no freeing begins until that's done.
   claim succeeds == (View.commit returned _)
   claim before View.free_cleared(_) { View.commit returned _ }
@@ -314,7 +314,7 @@ fn Writer.save(edit self, head_bytes: Int) {
   if not @transaction.view.head.unfreed.is_empty() { @remove_half_written() }
 
   is_resting = @failed_at is some(time) and Clock.monotonic() - time < rest_after_failure
-  spilled = @transaction.view.commit(head_bytes, may_free: not is_resting) else return
+  spilled = @transaction.view.commit(@head_bytes, may_spill, may_free: not is_resting) else return
   @remove_unused(spilled.head)
   if not spilled.should_free { return }
 
@@ -361,12 +361,13 @@ fn check_still_at(path: Path, folder: io.Folder) {
 // The head that a change saved after writing a segment, and whether it's time to try a freeing.
 data Spilled { head: Head, should_free: Bool }
 
-// Returns once the view's writes are durable, with none if they all fit in the head.
-fn View.commit(self, head_bytes: Int, may_free: Bool) -> Spilled? {
+// Returns once the view's writes are durable, with none if they all stayed in the head. If they're
+// larger than `head_bytes`, and it may spill, they go to a new segment.
+fn View.commit(self, head_bytes: Size, may_spill: Bool, may_free: Bool) -> Spilled? {
   claim if succeeds { io.Folder.save returned _ and io.Folder.save never failed }
 
   recent = @recent_entries()
-  if saved_size(recent) <= head_bytes {
+  if not may_spill or saved_size(recent) <= head_bytes {
     heads.save(@folder, Head { ..@head, recent })
     return none
   }
