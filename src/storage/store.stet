@@ -18,6 +18,8 @@ import ./model { Ahead, Contents, Older, is_cleared, is_written, reads_agree }
 import ./segments { Segment }
 import ./unfreed { Unfreed }
 
+part leftovers
+
 // Every change rewrites the head, so its entries move to a segment once they're larger than this.
 const usual_head_bytes = 64 * 1024
 
@@ -308,42 +310,24 @@ fn Writer.save(edit self, may_spill: Bool) {
   claim before View.free_cleared(_) { View.commit returned _ }
 
   // No segment is removed until a head that doesn't need it is durable.
-  claim before remove_unused_files(_, _, head) { last heads.save(_, head) returned _ }
+  claim before Writer.remove_unlisted_segments(_, head) { last heads.save(_, head) returned _ }
 
   // A writer that was killed while it was freeing may have left the disk full.
-  if not @transaction.view.head.unfreed.is_empty() { @remove_half_written() }
+  if not @transaction.view.head.unfreed.is_empty() { @remove_next_segment() }
 
   is_resting = @failed_at is some(time) and Clock.monotonic() - time < rest_after_failure
   spilled = @transaction.view.commit(@head_bytes, may_spill, may_free: not is_resting) else return
-  @remove_unused(spilled.head)
+  @remove_unlisted_segments(spilled.head)
   if not spilled.should_free { return }
 
-  @remove_unused(@transaction.view.free_cleared()) catch e {
+  @remove_unlisted_segments(@transaction.view.free_cleared()) catch e {
     @failed_at = Clock.monotonic()
     @warn("couldn't get a dropped index's disk space back yet: {e}")
   }
 
   // Reading the head again closes the old files. Even a save that failed may have replaced it.
   @transaction.view.refresh() catch _ { return }  // The next change reads it too, and reports this.
-  @remove_half_written()
-}
-
-// Removes what a writer left of the next segment. The view has to have the latest head.
-fn Writer.remove_half_written(edit self) {
-  name = segments.file_name(@transaction.view.head.next_segment_number())
-  {
-    @transaction.view.folder.remove(name, durable: false)
-    _ = file_changes.remove_temps(@path)
-  } catch e {
-    @warn("couldn't remove an unused file: {e}")
-  }
-}
-
-// If this fails, it's tried again with the next segment.
-fn Writer.remove_unused(edit self, head: Head) {
-  remove_unused_files(@transaction.view.folder, @path, head) catch e {
-    @warn("couldn't remove an unused file: {e}")
-  }
+  @remove_next_segment()
 }
 
 // Only the first warning is printed, since its cause may hinder every change.
@@ -430,15 +414,4 @@ fn count_to_keep(oldest_first: [Segment], recent_bytes: Int) -> Size {
   }
 
   0
-}
-
-// Removes the segments that were merged away, and whatever a killed writer left half written.
-fn remove_unused_files(folder: io.Folder, path: Path, head: Head) {
-  used = head.segments.map(reference => segments.file_name(reference.number))
-  for name in folder.list_names() {
-    if segments.is_file_name(name) and not used.has(name) { folder.remove(name, durable: false) }
-  }
-
-  // This can only go by the path. It removes nothing that's in use, so it can't harm another store.
-  _ = file_changes.remove_temps(path)
 }
