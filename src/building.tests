@@ -2,6 +2,7 @@ import system { FakeDisk }
 import ./build_rules { Effect, Move }
 import ./dropping
 import ./editing
+import ./fixtures { step_once }
 import ./orders { Deletion, Edit, Order, Update }
 import ./storage/store
 
@@ -40,30 +41,29 @@ fn side_log() -> List<(OrderId, Move)> {
 
 test "edits during the scan are logged, and then merged with what was scanned" {
   var writer = with_orders([1, 2, 4, 5, 6])
-  expect step(edit writer, on_defect, 3) == :scanning(Scan { after: 4 })
+  expect step_once(edit writer, on_defect, 3) == :scanning(Scan { after: 4 })
   make(edit writer, [update(1, "B"), delete(2), add(3, "C"), update(5, "D"), delete(6)])
   expect entries() == [("A", 1), ("A", 2), ("A", 4)]
   expect side_log().map(((id, _)) => id) == [1, 2, 3]
 
   writer = restart()
-  expect step(edit writer, on_defect, 3) == :merging(0)
-  expect step(edit writer, on_defect, 1) == :merging(1)
+  expect step_once(edit writer, on_defect, 3) == :merging(0)
+  expect step_once(edit writer, on_defect, 1) == :merging(1)
 
   // One of these has been merged and the other hasn't.
   make(edit writer, [update(1, "E"), update(3, "F")])
-  expect step(edit writer, on_defect, 3) == :checking
+  expect step_once(edit writer, on_defect, 3) == :checking
   expect entries() == [("A", 4), ("D", 5), ("E", 1), ("F", 3)] and side_log().is_empty()
-  expect step(edit writer, on_defect, 3) == :ready
+  expect step_once(edit writer, on_defect, 3) == :ready
 }
 
 test "a build finishes though more than a batch is edited between any two steps" {
   var writer = with_orders([1, 2, 3, 4, 5, 6, 1_000_000]), next_id = 7
-  var previous: Progress? = none
+  var run = Run(writer.latest(), on_defect, 2)
 
   // Seven orders take four batches of two. Eleven edits fall behind the scan, and take six more.
   for steps in 1..=10 {
-    progress = step(edit writer, on_defect, 2, previous)
-    previous = progress
+    progress = run.step(edit writer)
     expect (progress is :scanning(_)) == (steps < 4) and (progress is :checking) == (steps == 10)
     for _ in 0..5 {
       make(edit writer, [add(next_id, "A"), update(next_id - 6, "changed for {next_id}")])
@@ -74,7 +74,8 @@ test "a build finishes though more than a batch is edited between any two steps"
 
 test "a running scan keeps up with adds, though short runs take steps in between" {
   var writer = with_orders([1, 2, 3, 4, 5, 6, 7, 8, 9]), next_id = 10
-  var progress = step(edit writer, on_defect, 2)
+  var run = Run(writer.latest(), on_defect, 2)
+  _ = run.step(edit writer)
 
   // Seven orders are left, and each round gains three on them.
   for round in 1..=3 {
@@ -84,16 +85,15 @@ test "a running scan keeps up with adds, though short runs take steps in between
     }
 
     var short_run = restart()
-    _ = step(edit short_run, on_defect, 1)
-    progress = step(edit writer, on_defect, 2, progress)
-    expect (progress is :scanning(_)) == (round < 3)
+    _ = step_once(edit short_run, on_defect, 1)
+    expect (run.step(edit writer) is :scanning(_)) == (round < 3)
   }
 }
 
 test "the scan reaches the largest id" {
   var writer = with_orders([Int.max_value()])
-  expect step(edit writer, on_defect, 1) == :scanning(Scan { after: Int.max_value() })
-  expect step(edit writer, on_defect, 1) == :merging(0)
+  expect step_once(edit writer, on_defect, 1) == :scanning(Scan { after: Int.max_value() })
+  expect step_once(edit writer, on_defect, 1) == :merging(0)
   expect entries() == [("A", Int.max_value())]
 }
 
@@ -106,7 +106,7 @@ test "an index that doesn't match the table is never declared ready" {
   )
 
   var writer = with_orders([1, 2])
-  while step(edit writer, on_defect, 5) is not :checking {}
+  while step_once(edit writer, on_defect, 5) is not :checking {}
   writer.change(
     (edit transaction) => records.write_effect(
       edit transaction,
@@ -117,7 +117,7 @@ test "an index that doesn't match the table is never declared ready" {
     )
   )
 
-  expect step(edit writer, on_defect, 5) fails Mismatch { fields: on_defect }
+  expect step_once(edit writer, on_defect, 5) fails Mismatch { fields: on_defect }
   expect records.progress(store.open("d"), on_defect) == Progress.checking
 }
 
@@ -125,12 +125,13 @@ test "an index that doesn't match the table is never declared ready" {
 test "only an index that has been merged is marked ready, and any other is reported" {
   steps = each(0..=5)
   var writer = with_orders([1, 2])
-  for _ in 0..steps { _ = step(edit writer, on_defect, 2) }
+  for _ in 0..steps { _ = step_once(edit writer, on_defect, 2) }
   before = records.progress(store.open("d"), on_defect)
 
+  run = Run(writer.latest(), on_defect, 2)
   writer.change((edit transaction) => {
-    if steps >= 3 { return mark_ready(edit transaction, on_defect, 0) }
-    expect mark_ready(edit transaction, on_defect, 0) fails SetBack { fields: on_defect }
+    if steps >= 3 { return mark_ready(edit transaction, run) }
+    expect mark_ready(edit transaction, run) fails SetBack { fields: on_defect }
   })
 
   after = records.progress(store.open("d"), on_defect)
@@ -140,14 +141,13 @@ test "only an index that has been merged is marked ready, and any other is repor
 test "a run from before a drop neither starts the index again nor touches its next build" {
   steps = each(0..=4)
   var writer = with_orders([1, 2])
-  while step(edit writer, on_defect, 2) is not :checking {}
+  while step_once(edit writer, on_defect, 2) is not :checking {}
+  var run = Run(writer.latest(), on_defect, 2)
   dropping.drop(edit writer, on_defect)
-  for _ in 0..steps { _ = step(edit writer, on_defect, 2, drops: 1) }
+  for _ in 0..steps { _ = step_once(edit writer, on_defect, 2) }
   before = records.progress(store.open("d"), on_defect)
 
-  expect step(edit writer, on_defect, 2, drops: 0) fails Dropped { .. }
-  expect writer.change(
-    (edit transaction) => mark_ready(edit transaction, on_defect, 0)
-  ) fails Dropped { .. }
+  expect run.step(edit writer) fails Dropped { .. }
+  expect writer.change((edit transaction) => mark_ready(edit transaction, run)) fails Dropped { .. }
   expect records.progress(store.open("d"), on_defect) == before
 }

@@ -5,7 +5,7 @@ import cli
 import io
 import json
 import ./arguments { BadCondition, NotUtf8 }
-import ./build_rules { BatchSize, Progress }
+import ./build_rules { BatchSize }
 import ./building { Dropped }
 import ./checking { Mismatch }
 import ./conditions { Condition }
@@ -203,30 +203,9 @@ fn print_counts_by(view: View, wanted: [Condition], field: Field) -> Fields? {
 
 fn build(folder: Path, named: Fields?, options: Build, turns: Turns) {
   var writer = store.open_writer(folder, turns.limit())
-  start = writer.last_seen()
-  builds: List<Fields> = if named is some(fields) { [fields] } else { building.unfinished(start) }
-  drops_at_start = Map.of(builds, fields => (fields, records.times_dropped(start, fields)))
-  for fields, drops in drops_at_start {
-    take_steps(edit writer, fields, drops, options) catch Dropped { .. } { continue }
-  }
-
-  // An index may also have been dropped after its last step.
-  view = writer.latest()
-  dropped =
-    builds.filter(fields => drops_at_start.get(fields) != records.times_dropped(view, fields))
-  for index in records.indexes(view) {
-    if builds.has(index.fields) and not dropped.has(index.fields) { print_index(view, index) }
-  }
-
-  if not dropped.is_empty() { fail Dropped { indexes: dropped } }
-}
-
-fn take_steps(edit writer: Writer, fields: Fields, drops: Size, options: Build) {
-  var progress: Progress? = none, steps = 0
-  while progress is not some(:ready) and steps != options.steps {
-    progress = building.step(edit writer, fields, options.batch_size, progress, drops)
-    steps += 1
-  }
+  outcome = building.build(edit writer, named, options.batch_size, options.steps)
+  for index in outcome.kept { print_index(writer.last_seen(), index) }
+  if not outcome.dropped.is_empty() { fail Dropped { indexes: outcome.dropped } }
 }
 
 fn drop(folder: Path, fields: Fields, turns: Turns) {

@@ -1,8 +1,8 @@
 import system { FakeDisk }
 import ./build_rules { Effect }
-import ./building
 import ./dropping
 import ./editing
+import ./fixtures { build_until_ready, step_once }
 import ./orders { Deletion, Edit, OrderId, Update }
 import ./storage/store
 
@@ -82,12 +82,12 @@ test "queries match a plain table at every point of two builds" (
   for round in [Round { changes: filling, builds_status: false, size: 1 }] + rounds {
     make_changes(edit editor, edit model, round.changes)
     field: Field = if round.builds_status { :status } else { :defect }
-    if building.step(edit builder, Fields(field), round.size) is :ready { ready.add(field) }
+    if step_once(edit builder, Fields(field), round.size) is :ready { ready.add(field) }
     expect_answers(model, ready)
   }
 
   for field in [Field.defect, :status] {
-    while building.step(edit builder, Fields(field), 2) is not :ready {}
+    build_until_ready(edit builder, Fields(field), 2)
     ready.add(field)
   }
 
@@ -113,9 +113,9 @@ test "queries match a plain table while two indexes are built, dropped and built
     field: Field = if round.builds_status { :status } else { :defect }
     if action is not :drop {
       started.add(field)
-      dropped = drops.get(field) else 0
+      expect records.times_dropped(writer.latest(), Fields(field)) == (drops.get(field) else 0)
       for _ in 0..action.steps {
-        if building.step(edit writer, Fields(field), round.size, drops: dropped) is :ready {
+        if step_once(edit writer, Fields(field), round.size) is :ready {
           ready.add(field)
           break
         }
@@ -164,7 +164,7 @@ test "a query stops at an index entry that the table doesn't bear out" {
     Order { id: 6, defect: "B" },
   ]
   _ = editing.save(edit writer, orders.map(order => :add(order)))
-  while building.step(edit writer, Fields(:defect), 5) is not :ready {}
+  build_until_ready(edit writer, Fields(:defect), 5)
   plant_entry(edit writer, :defect, stale.id, "B")
 
   var found = List<Int>()
@@ -192,7 +192,7 @@ test "a query gives the table's orders up to any wrong index entry, and then rep
     _ = editing.save(edit writer, [:add(Order { id, defect: word.text, status: word.text })])
   }
 
-  while building.step(edit writer, Fields(field), 5) is not :ready {}
+  build_until_ready(edit writer, Fields(field), 5)
   for entry in planted { plant_entry(edit writer, field, entry.id, entry.word.text) }
 
   view = store.open("d")

@@ -1,9 +1,9 @@
 import system { FakeDisk }
 import ./build_rules { Effect }
-import ./building
 import ./conditions { Operator }
 import ./editing
 import ./fields { every_choice }
+import ./fixtures { build_until_ready, step_once }
 import ./orders { Deletion, Edit, Field }
 import ./storage/store { Writer }
 
@@ -107,7 +107,7 @@ test "searches match a plain table at every point of two builds" (
     edit_rows(edit writer, edit model, round)
     fields = choices[Int(if round.builds_second { picks.1 } else { picks.0 }) % choices.size]
     for _ in 0..round.steps {
-      if building.step(edit writer, fields, round.size) is :ready { ready.push(fields) }
+      if step_once(edit writer, fields, round.size) is :ready { ready.push(fields) }
     }
 
     view = store.open("d")
@@ -124,7 +124,7 @@ fn indexed(rows: [Row], fields: Fields) -> Writer {
   store.create("d")
   var writer = store.open_writer("d", head_bytes: 300)
   _ = editing.save(edit writer, rows.map(row => :add(row.order())))
-  while building.step(edit writer, fields, 1000) is not :ready {}
+  build_until_ready(edit writer, fields, 1000)
   writer
 }
 
