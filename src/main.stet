@@ -14,8 +14,9 @@ import ./dropping { NoIndex }
 import ./edit_stream { InvalidLine }
 import ./editing
 import ./fields { Fields }
+import ./finding
 import ./orders { Deletion, Edit, Field, Order, OrderId, Refusal, Update }
-import ./queries
+import ./queries { Source }
 import ./records { Index }
 import ./searching
 import ./storage/locks
@@ -161,13 +162,14 @@ fn acknowledge(edits: [Edit]) {
 }
 
 fn find(folder: Path, field: Field, value: Str, options: Find) {
-  source = queries.find(store.open(folder), field, value, print_order)
-  if options.explain { io.print_error("depot: read the {source.name}") }
+  source = finding.find(store.open(folder), field, value, print_order)
+  name = if source is :index(_) { "index" } else { "table" }
+  if options.explain { io.print_error("depot: read the {name}") }
 }
 
 fn search(folder: Path, wanted: [Condition], options: Search) {
   view = store.open(folder)
-  index = if options.count_by is some(field) {
+  source = if options.count_by is some(field) {
     print_counts_by(view, wanted, field)
   } else if options.count {
     print_count(view, wanted)
@@ -175,30 +177,30 @@ fn search(folder: Path, wanted: [Condition], options: Search) {
     searching.search(view, wanted, print_order)
   }
 
-  source = if index is some(fields) { "index on {fields}" } else { "table" }
-  if options.explain { io.print_error("depot: read the {source}") }
+  name = if source is :index(fields) { "index on {fields}" } else { "table" }
+  if options.explain { io.print_error("depot: read the {name}") }
 }
 
-// These two return the index that they read. Neither prints a count if the search is cut short.
-fn print_count(view: View, wanted: [Condition]) -> Fields? {
+// These two return what they read. Neither prints a count if the search is cut short.
+fn print_count(view: View, wanted: [Condition]) -> Source {
   claim before Console.print(_) { searching.search returned _ }
 
   var count = 0
-  index = searching.search(view, wanted, _ => count += 1)
+  source = searching.search(view, wanted, _ => count += 1)
   Console.print("{count}")
-  index
+  source
 }
 
-fn print_counts_by(view: View, wanted: [Condition], field: Field) -> Fields? {
+fn print_counts_by(view: View, wanted: [Condition], field: Field) -> Source {
   claim before Console.print(_) { searching.search returned _ }
 
   var tally = Tally.new()
-  index = searching.search(view, wanted, order => tally.add(order.value(field)))
+  source = searching.search(view, wanted, order => tally.add(order.value(field)))
   for entry in tally.ranked() {
     Console.print("\{\"{field.name}\":{json.encode(entry.value)},\"count\":{entry.count}\}")
   }
 
-  index
+  source
 }
 
 fn build(folder: Path, named: Fields?, options: Build, turns: Turns) {

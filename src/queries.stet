@@ -1,89 +1,40 @@
-// Finds the orders that have a value in a field.
-import ./checking { Mismatch }
+// What `find` (finding.stet) and `search` (searching.stet) share.
+import ./conditions { Condition, are_met, meets_all }
 import ./fields { Fields }
-import ./invariant { is_in_step }
-import ./orders { Field, Order, OrderId }
-import ./records { is_listed_in, order_in }
-import ./storage/model { Older, reads_agree }
+import ./orders { Order, OrderId }
+import ./records { order_in }
+import ./storage/model { Contents, Older, reads_agree }
 import ./storage/store { View }
 
-pub type Source = index | table
+// What a query read to get its answer.
+pub type Source = table | index(Fields)
 
-// Visits the matching orders by ascending id, and returns where it found them. It stops with
-// `Mismatch` at an index entry that the table doesn't bear out.
-pub fn find<E>(view: View, field: Field, value: Str, visit: fn(Order) fails E) -> Source {
-  // An index is read only if it's ready.
-  claim before records.entries_under(_, indexed, _) {
-    last records.progress(_, indexed) returned some(:ready)
-  }
-
-  // Whatever the index holds, it gives only the table's own orders that match, each once and by id.
-  claim before give(order, _) { order.value(field) == value }
-  claim before give(order, _) {
-    every older: Older {
-      if reads_agree(older) {
-        order_in(view.contents(older), order.id) == order
-          and every give(earlier, _) returned _ { earlier.id < order.id }
-      }
-    }
-  }
-
-  // It leaves none out.
-  claim every older: Older {
-    contents = view.contents(older)
-    if succeeds and reads_agree(older) and is_in_step(contents) {
-      every id: OrderId {
-        order_in(contents, id)?.value(field) != value or was_given(id)
-      }
-    }
-  }
-
-  fields = Fields(field)
-  if records.progress(view, fields) is not some(:ready) {
-    for order in records.all_orders(view) {
-      invariant every older: Older {
-        contents = view.contents(older)
-        identical(_rest.contents(older), contents)
-          and if reads_agree(older) {
-            has_given_none_ahead(_rest) and every id: OrderId {
-              _rest.is_ahead(id) or order_in(contents, id)?.value(field) != value or was_given(id)
-            }
-          }
-      }
-
-      if order.value(field) == value { give(order, visit) }
-    }
-
-    return :table
-  }
-
-  var table = records.all_orders(view)
-  for (_, id) in records.entries_under(view, fields, value) {
-    invariant _rest.fields == fields
+// Visits the orders that meet every condition, by ascending id. It's inline so that each caller's
+// claims can rely on its invariant.
+pub inline fn read_table<E>(view: View, wanted: [Condition], visit: fn(Order) fails E) {
+  for order in records.all_orders(view) {
     invariant every older: Older {
       contents = view.contents(older)
       identical(_rest.contents(older), contents)
-        and identical(table.contents(older), contents)
         and if reads_agree(older) {
-          has_given_none_ahead(table) and every other: OrderId {
-            _rest.is_ahead(value, other)
-              or not is_listed_in(contents, fields, value, other)
-              or was_given(other)
+          has_given_none_ahead(_rest) and every id: OrderId {
+            _rest.is_ahead(id) or not is_match(contents, wanted, id) or was_given(id)
           }
         }
     }
 
-    table.skip_to(id)
-    order = table.next() else fail Mismatch { fields }
-    if order.id != id or order.value(field) != value { fail Mismatch { fields } }
-    give(order, visit)
+    if are_met(wanted, order) { give(order, visit) }
   }
-
-  :index
 }
 
 // A claim can't name the calls of `visit`, so they all go through here.
 pub fn give<E>(order: Order, visit: fn(Order) fails E) { visit(order) }
+
+// Whether the table has the order, and it meets every condition.
+pub spec fn is_match(contents: Contents, wanted: [Condition], id: OrderId) -> Bool {
+  opaque
+  order_in(contents, id) is some(order) and meets_all(order, wanted)
+}
 
 pub spec fn was_given(id: OrderId) -> Bool {
   any give(order, _) returned _ { order.id == id }

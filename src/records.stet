@@ -131,7 +131,17 @@ pub Orders is Iterator {
 // up, since neighbors share a block.
 pub fn Orders.skip_to(edit self, id: OrderId) { @cursor.skip_to(order_key(id)) }
 
-pub fn all_orders(view: View) -> Orders { Orders { cursor: whole_space(view, order_space) } }
+pub fn all_orders(view: View) -> Orders {
+  claim if succeeds {
+    every id: OrderId { result.is_ahead(id) }
+  }
+
+  claim every older: Older {
+    if succeeds { identical(result.contents(older), view.contents(older)) }
+  }
+
+  Orders { cursor: whole_space(view, order_space) }
+}
 
 pub fn orders_after(view: View, after: Position, limit: Int) -> List<(OrderId, Order)> {
   batch_after<Order>(view, order_space, after, limit)

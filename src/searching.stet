@@ -7,15 +7,15 @@ import ./fields { Fields }
 import ./invariant { is_exact, is_in_step, value_in }
 import ./orders { Order, OrderId }
 import ./planning
-import ./queries { give, has_given_none_ahead, was_given }
+import ./queries { Source, give, has_given_none_ahead, read_table, was_given }
 import ./records { is_listed_in, order_in }
 import ./storage/checksums { checksum }
 import ./storage/model { Contents, Older, reads_agree }
 import ./storage/store { View }
 
-// Visits the orders that meet every condition, by ascending id. Returns the index that it read, or
-// none for the table. It stops with `Mismatch` at an index entry that the table doesn't bear out.
-pub fn search<E>(view: View, wanted: [Condition], visit: fn(Order) fails E) -> Fields? {
+// Visits the orders that meet every condition, by ascending id, and returns where it found them. It
+// stops with `Mismatch` at an index entry that the table doesn't bear out.
+pub fn search<E>(view: View, wanted: [Condition], visit: fn(Order) fails E) -> Source {
   // An index is read only if it's ready.
   claim before listings_in(_, fields, _) {
     last records.indexes(_) returned indexes
@@ -37,38 +37,25 @@ pub fn search<E>(view: View, wanted: [Condition], visit: fn(Order) fails E) -> F
   claim every older: Older {
     contents = view.contents(older)
     if succeeds and reads_agree(older) and is_in_step(contents) {
-      every id: OrderId { not is_match(contents, wanted, id) or was_given(id) }
+      every id: OrderId {
+        not is_indexable_match(contents, wanted, id) or was_given(id)
+      }
     }
   }
 
-  chosen = planning.choose(records.indexes(view), wanted)
-  match chosen {
-    some(fields) => read_index(view, fields, wanted, visit)
-    none => read_table(view, wanted, visit)
+  fields = planning.choose(records.indexes(view), wanted) else {
+    read_table(view, wanted, visit)
+    return :table
   }
 
-  chosen
+  read_index(view, fields, wanted, visit)
+  :index(fields)
 }
 
-spec fn is_match(contents: Contents, wanted: [Condition], id: OrderId) -> Bool {
+// A match whose fields are short enough to be joined into an index's text.
+spec fn is_indexable_match(contents: Contents, wanted: [Condition], id: OrderId) -> Bool {
   opaque
   order_in(contents, id) is some(order) and meets_all(order, wanted) and is_of_real_size(order)
-}
-
-inline fn read_table<E>(view: View, wanted: [Condition], visit: fn(Order) fails E) {
-  for order in records.all_orders(view) {
-    invariant every older: Older {
-      contents = view.contents(older)
-      identical(_rest.contents(older), contents)
-        and if reads_agree(older) {
-          has_given_none_ahead(_rest) and every id: OrderId {
-            _rest.is_ahead(id) or not is_match(contents, wanted, id) or was_given(id)
-          }
-        }
-    }
-
-    if are_met(wanted, order) { give(order, visit) }
-  }
 }
 
 inline fn read_index<E>(view: View, fields: Fields, wanted: [Condition], visit: fn(Order) fails E) {
@@ -80,7 +67,8 @@ inline fn read_index<E>(view: View, fields: Fields, wanted: [Condition], visit: 
       identical(table.contents(older), contents)
         and if reads_agree(older) {
           has_given_none_ahead(table) and every done in 0..at {
-            not is_match(contents, wanted, listings[done].id) or was_given(listings[done].id)
+            not is_indexable_match(contents, wanted, listings[done].id)
+              or was_given(listings[done].id)
           }
         }
     }
@@ -109,7 +97,9 @@ fn candidates(view: View, fields: Fields, wanted: [Condition]) -> List<Listing> 
   claim every older: Older {
     contents = view.contents(older)
     if succeeds and reads_agree(older) and is_exact(contents, fields) {
-      every id: OrderId { not is_match(contents, wanted, id) or has_id(result, id) }
+      every id: OrderId {
+        not is_indexable_match(contents, wanted, id) or has_id(result, id)
+      }
     }
   }
 
@@ -118,7 +108,7 @@ fn candidates(view: View, fields: Fields, wanted: [Condition]) -> List<Listing> 
   prove every older: Older {
     contents = view.contents(older)
     every id: OrderId {
-      if is_exact(contents, fields) and is_match(contents, wanted, id) {
+      if is_exact(contents, fields) and is_indexable_match(contents, wanted, id) {
         value_in(contents, fields, id) is some(text)
           and span.covers(text)
           and is_listed_in(contents, fields, text, id)

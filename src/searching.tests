@@ -56,10 +56,10 @@ fn small_choices() -> List<Fields> {
   every_choice().filter(fields => fields.list().all(field => field.code <= 2))
 }
 
-fn results(view: View, asks: [Ask]) -> (List<Order>, Fields?) {
+fn results(view: View, asks: [Ask]) -> (List<Order>, Source) {
   var found = List<Order>()
-  index = search(view, conditions_for(asks), order => found.push(order))
-  (found, index)
+  source = search(view, conditions_for(asks), order => found.push(order))
+  (found, source)
 }
 
 fn expected(rows: [Row], asks: [Ask]) -> List<Order> {
@@ -112,9 +112,9 @@ test "searches match a plain table at every point of two builds" (
 
     view = store.open("d")
     for asks in searches.flat_map(asks => [copy asks.first_items(2), asks]) {
-      (found, index) = results(view, asks)
+      (found, source) = results(view, asks)
       expect found == expected(model, asks)
-      if index is some(used) { expect ready.has(used) }
+      if source is :index(used) { expect ready.has(used) }
     }
   }
 }
@@ -193,7 +193,7 @@ test "a search reads just the entries that its conditions select, and reports a 
   for asks in searches_near(wrong, fields, other) {
     answer = expected(rows, asks)
     if is_right or not is_selected(wrong, fields, asks) {
-      expect results(view, asks) == (answer, some(fields))
+      expect results(view, asks) == (answer, Source.index(fields))
       continue
     }
 

@@ -65,7 +65,7 @@ fn expect_answers(model: Map<Int, (Word, Word)>, ready: Set<Field>) {
       var found = List<Int>()
       source = find(view, field, word.text, order => found.push(order.id))
       expect found == expected.keys().sorted()
-      expect (source is :index) == ready.has(field)
+      expect source == if ready.has(field) { :index(Fields(field)) } else { :table }
     }
   }
 }
