@@ -1,5 +1,5 @@
-// The decisions of an index build, with no files in them. build_proofs.stet proves that they keep
-// an index right however edits and batches are interleaved.
+// The decisions of an index build, with no files in them. invariant.stet says what they keep true
+// of an index, however edits and batches are interleaved.
 //
 // A value here is the text that entry_texts.stet gives for an order, or none if there's no such
 // order.
@@ -106,5 +106,23 @@ pub fn Progress.after_batch(self, batch: [OrderId], limit: BatchSize) -> Progres
     }
     :merging(_) => if last is some(id) { :merging(id) } else { :checking }
     :checking | :ready => self
+  }
+}
+
+// These two are why a running scan keeps up with edits.
+//
+// Each order that's added ahead of the scan makes a run's next batch one longer, once a step of
+// that run has left the scan at `was`.
+pub proof fn adds_cannot_outrun_the_scan(was: Scan, scan: Scan, id: OrderId, size: BatchSize) {
+  require id > scan.after and was.added <= scan.added and size + scan.added < Int.max_value()
+  claim if Progress.scanning(scan).after_add(id) returns next {
+    next.batch_limit(size, Progress.scanning(was)) == size + (scan.added - was.added) + 1
+  }
+}
+
+// Another run's batch can't hide those adds from it.
+pub proof fn a_batch_keeps_the_count(scan: Scan, batch: [OrderId], limit: BatchSize) {
+  claim if Progress.scanning(scan).after_batch(batch, limit) is :scanning(next) {
+    next.added == scan.added
   }
 }

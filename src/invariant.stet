@@ -1,7 +1,10 @@
-// What always holds of the store. It's true of an empty one, and each function that writes to the
-// store claims to keep it true.
-import ./build_proofs { Watched }
-import ./build_rules { Progress, Scan }
+// What always holds of the store, which is `is_in_step`. The proof has three parts:
+//
+// 1. It's true of an empty store (`an_empty_store_is_in_step`).
+// 2. Each function that writes to the store claims to keep it true. Those are in editing.stet,
+//    building.stet and dropping.stet, and main.stet claims that there are no others.
+// 3. Where it's true, a ready index matches the table (`a_ready_index_is_exact`).
+import ./build_rules { Move, Progress, Scan }
 import ./entry_texts { text_for }
 import ./fields { Fields }
 import ./orders { Order, OrderId }
@@ -27,7 +30,22 @@ pub spec fn is_exact(contents: Contents, fields: Fields) -> Bool {
   }
 }
 
-pub spec fn watch(contents: Contents, fields: Fields, id: OrderId, text: Text) -> Watched {
+// Orders don't affect one another's entries, so the invariant follows any one order and any one
+// text. This has the order's value in the table, its record in the side log, and whether the index
+// lists it under `text`.
+data Watched { id: OrderId, text: Text, value: Text?, logged: Move?, is_listed: Bool }
+
+// Ahead of the scan, the index has nothing of the order. Behind it, the order is listed under just
+// its value, unless the side log has a record that the merge will still come to.
+spec fn Watched.fits(self, progress: Progress) -> Bool {
+  if progress is :scanning(scan) and @id > scan.after { return not @is_listed and @logged is none }
+
+  pending = @logged else return @is_listed == (@value == @text)
+  is_still_to_merge = progress is :scanning(_) or (progress is :merging(after) and @id > after)
+  is_still_to_merge and pending.current == @value and @is_listed == (pending.listed == @text)
+}
+
+spec fn watch(contents: Contents, fields: Fields, id: OrderId, text: Text) -> Watched {
   Watched {
     id,
     text,
@@ -40,9 +58,7 @@ pub spec fn watch(contents: Contents, fields: Fields, id: OrderId, text: Text) -
 // The index and its side log are what they should be for a build that has got this far.
 pub spec fn is_in_step_at(contents: Contents, fields: Fields, progress: Progress) -> Bool {
   every id: OrderId {
-    every text: Text {
-      build_proofs.is_in_step(progress, watch(contents, fields, id, text))
-    }
+    every text: Text { watch(contents, fields, id, text).fits(progress) }
   }
 }
 
@@ -77,7 +93,7 @@ pub spec fn would_be_in_step(
     every text: Text {
       watched = watch(contents, fields, other, text)
       value: Text? = if other == id { value_of(order, fields) } else { watched.value }
-      build_proofs.is_in_step(stage_in(contents, fields), Watched { ..watched, value })
+      Watched { ..watched, value }.fits(stage_in(contents, fields))
     }
   }
 }
@@ -146,4 +162,8 @@ pub proof fn an_empty_store_is_in_step(contents: Contents) {
 pub proof fn a_ready_index_is_exact(contents: Contents, fields: Fields) {
   require is_in_step(contents) and progress_in(contents, fields) is some(:checking | :ready)
   claim is_exact(contents, fields)
+
+  // Its side log is empty, and nothing more is needed for it to be marked ready.
+  claim every id: OrderId { logged_in(contents, fields, id) is none }
+  claim is_in_step_at(contents, fields, :ready)
 }
