@@ -254,5 +254,13 @@ fn merge_batch(
     records.write_effect(edit transaction, fields, id, effect, was_logged: true)
   }
 
+  // A short batch has emptied the side log. This step keeps the proof quick.
+  prove every older: Older {
+    (was, now) = (start.contents(older), transaction.contents(older))
+    if reads_agree(older) and is_in_step_at(was, fields, :merging(after)) and batch.size < limit {
+      every id: OrderId { logged_in(now, fields, id) is none }
+    }
+  }
+
   batch.map(((id, _)) => id)
 }
