@@ -1,8 +1,8 @@
 import system { FakeDisk }
-import ./build_rules { Effect, Move }
+import ./build_rules { Move }
 import ./dropping
 import ./editing
-import ./fixtures { step_once }
+import ./fixtures { step_once, tamper, tamperings }
 import ./orders { Deletion, Edit, Order, Update }
 import ./storage/store
 
@@ -98,24 +98,10 @@ test "the scan reaches the largest id" {
 }
 
 test "an index that doesn't match the table is never declared ready" {
-  (id, tampering) = each(
-    (OrderId(2), Effect { unlist: "A" }),
-    (OrderId(2), Effect { list: "B" }),
-    (OrderId(2), Effect { unlist: "A", list: "B" }),
-    (OrderId(3), Effect { list: "A" }),
-  )
-
+  (id, tampering) = each(tamperings)
   var writer = with_orders([1, 2])
   while step_once(edit writer, on_defect, 5) is not :checking {}
-  writer.change(
-    (edit transaction) => records.write_effect(
-      edit transaction,
-      on_defect,
-      id,
-      tampering,
-      was_logged: false,
-    )
-  )
+  tamper(edit writer, on_defect, id, tampering)
 
   expect step_once(edit writer, on_defect, 5) fails Mismatch { fields: on_defect }
   expect records.progress(store.open("d"), on_defect) == Progress.checking

@@ -2,7 +2,7 @@ import system { FakeDisk }
 import ./build_rules { Effect }
 import ./dropping
 import ./editing
-import ./fixtures { build_until_ready, step_once }
+import ./fixtures { build_until_ready, step_once, tamper }
 import ./orders { Deletion, Edit, OrderId, Update }
 import ./storage/store
 
@@ -134,19 +134,6 @@ test "queries match a plain table while two indexes are built, dropped and built
   }
 }
 
-// Lists an order in an index and leaves the table alone, as only a bug could.
-fn plant_entry(edit writer: store.Writer, field: Field, id: OrderId, value: Str) {
-  writer.change((edit transaction) => {
-    records.write_effect(
-      edit transaction,
-      Fields(field),
-      id,
-      Effect { list: value },
-      was_logged: false,
-    )
-  })
-}
-
 // The table has order 2 with the defect A, and orders 4 and 6 with B.
 table StaleEntry    | id: OrderId {
   changed_order     | 2
@@ -165,7 +152,7 @@ test "a query stops at an index entry that the table doesn't bear out" {
   ]
   _ = editing.save(edit writer, orders.map(order => :add(order)))
   build_until_ready(edit writer, Fields(:defect), 5)
-  plant_entry(edit writer, :defect, stale.id, "B")
+  tamper(edit writer, Fields(:defect), stale.id, Effect { list: "B" })
 
   var found = List<Int>()
   expect find(store.open("d"), :defect, "B", order => found.push(order.id)) fails Mismatch {
@@ -193,7 +180,9 @@ test "a query gives the table's orders up to any wrong index entry, and then rep
   }
 
   build_until_ready(edit writer, Fields(field), 5)
-  for entry in planted { plant_entry(edit writer, field, entry.id, entry.word.text) }
+  for entry in planted {
+    tamper(edit writer, Fields(field), entry.id, Effect { list: entry.word.text })
+  }
 
   view = store.open("d")
   for word in Word.all {

@@ -8,6 +8,7 @@ import server/scenarios {
 }
 import ./build_rules { Effect }
 import ./entry_texts
+import ./fixtures
 import ./storage/heads
 
 // Runs a test's commands on a machine that has an empty store in d.
@@ -271,28 +272,19 @@ test "a build refuses a field or a size that makes no sense" with scenarios {
   })
 }
 
-// Changes an order's index entries and not the table, as only a bug could.
-fn tamper(fields: Fields, id: OrderId, effect: Effect) {
+fn tamper_with_store(fields: Fields, id: OrderId, effect: Effect) {
   main_host().run_function(() => {
     var writer = store.open_writer("d")
-    writer.change((edit transaction) => {
-      records.write_effect(edit transaction, fields, id, effect, was_logged: false)
-    })
+    fixtures.tamper(edit writer, fields, id, effect)
   })
 }
 
 test "verify reports an index that doesn't match the table" with scenarios {
-  (id, tampering) = each(
-    (OrderId(2), Effect { unlist: "A" }),
-    (OrderId(2), Effect { list: "B" }),
-    (OrderId(2), Effect { unlist: "A", list: "B" }),
-    (OrderId(3), Effect { list: "A" }),
-  )
-
+  (id, tampering) = each(fixtures.tamperings)
   with_store(() => {
     add_orders(["A", "A"])
     for field in ["tram", "defect"] { _ = depot("build {field}") }
-    tamper(Fields(:defect), id, tampering)
+    tamper_with_store(Fields(:defect), id, tampering)
     expect run_command("d verify") == CommandResult {
       ..failure(3, "the index on defect doesn't match the table"),
       stdout: "table: 2 orders\ntram: matches the table\n",
@@ -304,7 +296,7 @@ test "find reports an index entry that the table doesn't bear out" with scenario
   with_store(() => {
     add_orders(["A", "B"])
     _ = depot("build defect")
-    tamper(Fields(:defect), 2, Effect { list: "A" })
+    tamper_with_store(Fields(:defect), 2, Effect { list: "A" })
     expect run_command("d find defect A") == CommandResult {
       ..failure(3, "the index on defect doesn't match the table"),
       stdout: depot("get 1"),
@@ -316,7 +308,7 @@ test "a build that finds a mismatch reports it, and queries keep reading the tab
   with_store(() => {
     add_orders(["A", "A"])
     expect depot("build defect --steps 2") == "defect: checking\n"
-    tamper(Fields(:defect), 2, Effect { unlist: "A" })
+    tamper_with_store(Fields(:defect), 2, Effect { unlist: "A" })
     expect run_command("d build") == failure(3, "the index on defect doesn't match the table")
     expect depot("status") == "defect: checking\n" and found("defect A") == "[1, 2] from the table"
   })
@@ -1071,7 +1063,7 @@ test "an index that has an order under another's values is reported, and never r
     _ = depot("build tram,status --steps {if is_ready { 3 } else { 2 }}")
     right = entry_texts.text_of(Order { id: 1, tram: "204", status: "x" }, fields)
     wrong = entry_texts.text_of(Order { id: 1, tram: "20", status: "4x" }, fields)
-    tamper(fields, 1, Effect { unlist: right, list: wrong })
+    tamper_with_store(fields, 1, Effect { unlist: right, list: wrong })
 
     ended = run_command(if is_ready { "d verify" } else { "d build" })
     expect CommandResult { ..ended, stdout: "" }
@@ -1154,7 +1146,7 @@ test "a search reports an index entry that the table doesn't bear out, and print
   with_store(() => {
     add_orders(["AA", "AB", "AA"])
     _ = depot("build defect")
-    tamper(Fields(:defect), 2, Effect { unlist: "AB", list: "AC" })
+    tamper_with_store(Fields(:defect), 2, Effect { unlist: "AB", list: "AC" })
     mismatch = failure(3, "the index on defect doesn't match the table")
     expect run_command("d search defect^=A") == CommandResult { ..mismatch, stdout: depot("get 1") }
     for option in ["--count", "--count-by defect"] {

@@ -3,7 +3,7 @@ import ./build_rules { Effect }
 import ./conditions { Operator }
 import ./editing
 import ./fields { every_choice }
-import ./fixtures { build_until_ready, step_once }
+import ./fixtures { build_until_ready, step_once, tamper }
 import ./orders { Deletion, Edit, Field }
 import ./storage/store { Writer }
 
@@ -42,7 +42,7 @@ fn conditions_for(asks: [Ask]) -> List<Condition> {
   })
 }
 
-// The ticket's rule, apart from conditions.stet.
+// What README.md says that each operator means, written apart from conditions.stet.
 fn Row.meets(self, ask: Ask) -> Bool {
   (held, asked) = (@words[ask.column].text.bytes, ask.word.text.bytes)
   match ask.operator {
@@ -128,15 +128,8 @@ fn indexed(rows: [Row], fields: Fields) -> Writer {
   writer
 }
 
-// Lists an order under a row's values and leaves the table alone, as only a bug could.
-fn plant(edit writer: Writer, fields: Fields, row: Row) {
-  effect = Effect { list: text_of(row.order(), fields) }
-  writer.change((edit transaction) => {
-    records.write_effect(edit transaction, fields, row.id, effect, was_logged: false)
-  })
-}
-
-// Whether the conditions that the ticket has an index apply select the row.
+// Whether the row meets the conditions that narrow the index down: the `=` on its leading fields,
+// and any `^=` on the field after those.
 fn is_selected(row: Row, fields: Fields, asks: [Ask]) -> Bool {
   for field in fields.list() {
     own = asks.filter(ask => ask.column == field.code)
@@ -188,7 +181,7 @@ test "a search reads just the entries that its conditions select, and reports a 
   )
 
   var writer = indexed(rows, fields)
-  plant(edit writer, fields, wrong)
+  tamper(edit writer, fields, wrong.id, Effect { list: text_of(wrong.order(), fields) })
   view = store.open("d")
   for asks in searches_near(wrong, fields, other) {
     answer = expected(rows, asks)
