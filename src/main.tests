@@ -11,9 +11,12 @@ import ./entry_texts
 import ./fixtures
 import ./storage/heads
 
+// Runs a test's commands on a machine that has no files.
+fn with_no_store(scene: fn()) { scenarios.run(main, autostart: false, scene) }
+
 // Runs a test's commands on a machine that has an empty store in d.
 fn with_store(scene: fn()) {
-  scenarios.run(main, autostart: false, () => {
+  with_no_store(() => {
     expect run_command("d init") == CommandResult {}
     scene()
   })
@@ -28,6 +31,10 @@ fn depot(arguments: Str, input: Str = "") -> Text {
 
 fn failure(exit_code: Int, message: Str) -> CommandResult {
   CommandResult { exit_code, stderr: "depot: {message}\n" }
+}
+
+fn damaged(name: Str) -> CommandResult {
+  failure(3, "the store is damaged: d/{name} is missing or has been changed")
 }
 
 test "orders are added, updated and deleted" with scenarios {
@@ -101,8 +108,7 @@ test "a missing or damaged store is reported" with scenarios {
   with_store(() => {
     expect run_command("e add 1") == failure(3, "there's no store in e: make one with init")
     write_file("d/head", "")
-    expect run_command("d list")
-      == failure(3, "the store is damaged: d/head is missing or has been changed")
+    expect run_command("d list") == damaged("head")
   })
 }
 
@@ -355,7 +361,7 @@ test "after a kill or a disk failure, the next segment clears away what was left
 }
 
 test "whatever fails, init leaves no store or an empty one" with scenarios {
-  scenarios.run(main, autostart: false, () => {
+  with_no_store(() => {
     _ = simulate(() => run_command("d init"))
     expect depot("init") == "" and depot("add 1") == "added 1\n"
     power_loss()
@@ -454,10 +460,16 @@ fn make_large_store(folder: Str, defect: Str) -> Order {
   orders_in(folder)[0]
 }
 
-// Runs a command in d, and calls `meanwhile` before one of its file operations. A test that calls
-// this runs once for each of them.
-fn interrupted(arguments: Str, input: Str, meanwhile: fn()) -> CommandResult {
-  operation = each(1..=120)
+// Runs a command in d, and calls `meanwhile` before one of its file operations, or after them all.
+// A test that calls this runs once for each of them. Returns how the command ended, and which
+// operation that was.
+fn interrupted(
+  arguments: Str,
+  input: Str,
+  meanwhile: fn(),
+  max_operations: Int = 120,
+) -> (CommandResult, Int) {
+  operation = each(1..=max_operations)
   (ended, interruption) = sim.pause_at_file_operation(
     operation,
     5s,  // The pause lasts this long if `meanwhile` has to wait for the command.
@@ -466,18 +478,18 @@ fn interrupted(arguments: Str, input: Str, meanwhile: fn()) -> CommandResult {
   )
 
   if interruption is none { meanwhile() }
-  if operation == 120 { expect interruption is none }  // So no operation was left out.
-  ended
+  if operation == max_operations { expect interruption is none }  // So no operation was left out.
+  (ended, operation)
 }
 
 test "whenever another store takes the folder's name, a command keeps to one of the two"
     with scenarios {
   set_time_limit(120s)
   command = each("apply", "build note", "get 1")
-  scenarios.run(main, autostart: false, () => {
+  with_no_store(() => {
     before = [make_large_store("d", "A"), make_large_store("backup", "B")]
     edit_line = `{"op":"update","id":1,"tram":"` + "t".repeat(66_000) + `"}`
-    ended = interrupted(command, edit_line, () => main_host().run_function(() => {
+    (ended, _) = interrupted(command, edit_line, () => main_host().run_function(() => {
       io.rename("d", "moved")
       io.rename("backup", "d")
     }))
@@ -500,9 +512,9 @@ test "whenever another store takes the folder's name, a command keeps to one of 
 test "whenever the lock files are removed, no acknowledged edit is lost" with scenarios {
   set_time_limit(120s)
   command = each("apply", "build note", "init")
-  scenarios.run(main, autostart: false, () => {
+  with_no_store(() => {
     first = make_large_store("d", "A")
-    ended = interrupted(command, large_update(1, "B"), () => {
+    (ended, _) = interrupted(command, large_update(1, "B"), () => {
       main_host().run_function(
         () => for name in io.list_names("d") {
           if name.ends_with(".lock") { io.remove("d/{name}") }
@@ -550,6 +562,11 @@ test "a build says so if an earlier copy of the store is restored during its che
 const built_store = embed "golden/built/"
 const building_store = embed "golden/building/"
 
+// Copies the files of a store in src/golden to d.
+fn write_store(files: [(Str, [u8])]) {
+  for (name, contents) in files { write_file("d/{name}", contents) }
+}
+
 fn expect_golden_orders() {
   expect depot("list").lines().map(line => json.decode<Order>(line))
     == [(OrderId(1), "old"), (OrderId(2), "new"), (OrderId(4), "old")].map(((id, age)) => Order {
@@ -571,7 +588,7 @@ fn expect_golden_orders() {
 
 test "the indexes that the first version built can still be read" with scenarios {
   with_store(() => {
-    for (name, contents) in built_store { write_file("d/{name}", contents) }
+    write_store(built_store)
     expect depot("status") == every_index("ready").replace("mechanic: ready", "mechanic: checking")
     expect depot("build") == "mechanic: ready\n"
     expect_golden_orders()
@@ -580,7 +597,7 @@ test "the indexes that the first version built can still be read" with scenarios
 
 test "the builds that the first version began can still be resumed" with scenarios {
   with_store(() => {
-    for (name, contents) in building_store { write_file("d/{name}", contents) }
+    write_store(building_store)
     expect depot("status").lines() == [
       "tram: scanned up to order 3, 2 in the side log",
       "defect: scanned up to order 3, 2 in the side log",
@@ -605,14 +622,13 @@ test "a query that meets a changed byte reports the file, and prints nothing" wi
     "verify",
   )
   with_store(() => {
-    for (name, contents) in built_store { write_file("d/{name}", contents) }
+    write_store(built_store)
     for (name, contents) in built_store {
       for position in 0..contents.size by 23 {
         var changed = copy contents
         changed[position] ^= 1
         write_file("d/{name}", changed)
-        expect run_command("d {command}")
-          == failure(3, "the store is damaged: d/{name} is missing or has been changed")
+        expect run_command("d {command}") == damaged(name)
       }
 
       write_file("d/{name}", contents)
@@ -760,7 +776,7 @@ test "wherever a build is suspended, an edit is made or gives up, and queries do
   set_time_limit(120s)
   with_store(() => {
     add_orders(["A"])
-    built = interrupted("build defect --steps 1", "", () => {
+    (built, _) = interrupted("build defect --steps 1", "", () => {
       _ = prompt_answers()
       (ended, seconds) = timed("update 1 --defect B --wait 1")
       expect (ended, seconds) == (busy, 1) or (ended.stdout, seconds) == ("updated 1\n", 0)
@@ -810,7 +826,7 @@ test "while nobody edits, each step scans just one batch, whatever was added bef
   sessions: List<Session>,
 ) with scenarios {
   with_store(() => {
-    for (name, contents) in paused_store { write_file("d/{name}", contents) }
+    write_store(paused_store)
     var table = Set.of([1, 2, 3, 4, 5, 6, 7, 8]), scanned = 1
     for session in sessions {
       var added = List<Int>()
@@ -849,7 +865,7 @@ test "a build that's left running ends, though more than a batch is added for ea
 
 test "a store is made beside other files, and its build is paused, resumed and used"
     with scenarios {
-  scenarios.run(main, autostart: false, () => {
+  with_no_store(() => {
     write_file("d/readme.txt", "Work orders go here.\n")
     defects = ["BRK-02", "DOOR-1", "BRK-02", "PAN-3", "PAN-3", "PAN-3", "BRK-02", "PAN-3"]
     adds =
@@ -871,15 +887,13 @@ test "a store is made beside other files, and its build is paused, resumed and u
   })
 }
 
-const lost_head = failure(3, "the store is damaged: d/head is missing or has been changed")
-
 fn remove_file(name: Str) { main_host().run_function(() => io.remove("d/{name}")) }
 
 test "a small store that has lost its head isn't taken for no store" with scenarios {
   with_store(() => {
     _ = depot("add 1")
     remove_file("head")
-    expect run_command("d list") == lost_head and run_command("d init") == lost_head
+    expect run_command("d list") == damaged("head") and run_command("d init") == damaged("head")
   })
 }
 
@@ -890,8 +904,8 @@ fn make_store(origin: Origin) {
   match origin {
     :small => for command in ["init", "add 1"] { _ = depot(command) }
     :large => _ = make_large_store("d", "A")
-    :earlier_small => for (name, contents) in building_store { write_file("d/{name}", contents) }
-    :earlier_large => for (name, contents) in built_store { write_file("d/{name}", contents) }
+    :earlier_small => write_store(building_store)
+    :earlier_large => write_store(built_store)
   }
 }
 
@@ -908,7 +922,7 @@ test "whichever files a store loses, every command reports it until they're put 
   set_time_limit(120s)
   origin = each(Origin.all)
   change = each(Writing.init, Writing.update, Writing.apply, Writing.build)
-  scenarios.run(main, autostart: false, () => {
+  with_no_store(() => {
     make_store(origin)
     _ = depot(change.arguments, change.input)
     before = prompt_answers()
@@ -920,12 +934,11 @@ test "whichever files a store loses, every command reports it until they're put 
     }
 
     left = data_files()
-    damaged = failure(3, "the store is damaged: d/{reported} is missing or has been changed")
     for command in Writing.all {
-      expect run_command("d {command.arguments}", input: command.input) == damaged
+      expect run_command("d {command.arguments}", input: command.input) == damaged(reported)
     }
 
-    expect prompt_answers().all(answer => answer == damaged) and data_files() == left
+    expect prompt_answers().all(answer => answer == damaged(reported)) and data_files() == left
     for (name, contents) in lost { write_file("d/{name}", contents) }
     expect prompt_answers() == before and depot("add 9") == "added 9\n"
   })
@@ -934,7 +947,7 @@ test "whichever files a store loses, every command reports it until they're put 
 test "whatever fails in an init and the first add, init works and a lost head is noticed"
     with scenarios {
   set_time_limit(120s)
-  scenarios.run(main, autostart: false, () => {
+  with_no_store(() => {
     added = simulate(() => {
       _ = run_command("d init")
       run_command("d add 1")
@@ -943,16 +956,16 @@ test "whatever fails in an init and the first add, init works and a lost head is
     power_loss()
     if added.stdout == "" { expect depot("init") == "" }
     remove_file("head")
-    expect run_command("d init") == lost_head
+    expect run_command("d init") == damaged("head")
   })
 }
 
 test "a store that's made during a command is never taken for a damaged one" with scenarios {
   set_time_limit(120s)
   command = each("list", "build", "init")
-  scenarios.run(main, autostart: false, () => {
+  with_no_store(() => {
     write_file("d/readme.txt", "")
-    ended = interrupted(command, "", () => { expect depot("init") == "" })
+    (ended, _) = interrupted(command, "", () => { expect depot("init") == "" })
     no_store = failure(3, "there's no store in d: make one with init")
     expect ended == CommandResult {} or (command != "init" and ended == no_store)
   })
@@ -1197,7 +1210,7 @@ const several_store = embed "golden/several/"
 
 test "the first indexes on several fields can still be read and resumed" with scenarios {
   with_store(() => {
-    for (name, contents) in several_store { write_file("d/{name}", contents) }
+    write_store(several_store)
     expect depot("status")
       == "tram,status: ready\nnote,tram,status: scanned up to order 2, 1 in the side log\n"
     expect searched("tram=204 status=open") == (depot("get 1"), "index on tram,status")
@@ -1313,7 +1326,7 @@ test "whatever fails, an index that was reported gone stays gone" with scenarios
 
 test "the indexes that the first version wrote can be dropped" with scenarios {
   origin = each(Origin.earlier_small, Origin.earlier_large)
-  scenarios.run(main, autostart: false, () => {
+  with_no_store(() => {
     make_store(origin)
     for field in Field.all {
       others = depot("status").lines().filter(line => not line.starts_with(field.name)).join("\n")
@@ -1392,16 +1405,8 @@ test "wherever a build has got to when its index is dropped, it doesn't bring it
   with_store(() => {
     add_orders(["A"])
     for name in ["defect", "note"] { _ = depot("build {name} --steps 1") }
-    operation = each(1..=200)
-    (ended, interruption) = sim.pause_at_file_operation(
-      operation,
-      5s,
-      () => run_command("d build"),
-      _ => depot("drop defect"),
-    )
-
-    if operation == 200 { expect interruption is none }  // So no operation was left out.
-    if interruption is none { return }
+    (ended, operation) =
+      interrupted("build", "", () => _ = depot("drop defect"), max_operations: 200)
     expect depot("status") == "note: ready\n"
 
     // The drop may also come before the build's first read, or after its last.
@@ -1438,15 +1443,11 @@ const dropped_store = embed "golden/dropped/"
 
 test "an index that the first `drop` left in a segment stays gone" with scenarios {
   with_store(() => {
-    for (name, contents) in dropped_store { write_file("d/{name}", contents) }
+    write_store(dropped_store)
     expect depot("status") == "tram: ready\n" and found("note old") == "[2, 3] from the table"
     expect depot("build note") == "note: ready\n" and found("note old") == "[2, 3] from the index"
     expect found("tram 204") == "[1, 2, 3] from the index"
   })
-}
-
-fn damaged(name: Str) -> CommandResult {
-  failure(3, "the store is damaged: d/{name} is missing or has been changed")
 }
 
 // Flips a bit in a file, at the position that `choose` finds in it.
