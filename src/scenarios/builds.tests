@@ -2,7 +2,9 @@
 import io
 import json
 import tasks
-import server/scenarios { main_host, power_loss, run_command, start_command, write_file }
+import server/scenarios {
+  CommandResult, main_host, power_loss, run_command, start_command, write_file,
+}
 import ../main {
   add_lines, add_orders, depot, every_field, every_index, failure, found, with_half_built_index,
   with_no_store, with_store,
@@ -123,6 +125,37 @@ test "an index on several fields is built as any other, and edits to each field 
     _ = depot("update 2 --status done")
     expect depot("verify") == "table: 5 orders\nnote,tram,status: matches the table\n"
     expect found("note new") == "[5] from the table"
+  })
+}
+
+test "a paused scan logs edits behind it, and goes on to the largest number" with scenarios {
+  input = [
+    `{"op":"add","id":10,"tram":"204","defect":"BRK-02","status":"open","mechanic":"Ann"}`,
+    `{"op":"add","id":9223372036854775807,"tram":"311","status":"parts"}`,
+    `{"op":"add","id":2,"tram":"20","status":"done"}`,
+    `{"op":"delete","id":2}`,
+    `{"op":"add","id":2,"tram":"118","status":"open"}`,
+    `{"op":"add","id":10,"tram":"999"}`,
+    `{"op":"add","id":3}`,
+    "",
+  ]
+
+  with_store(() => {
+    expect run_command("d apply", input: input.join("\n")) == CommandResult {
+      ..failure(1, "line 6: order 10 exists already"),
+      stdout: "added 10\nadded 9223372036854775807\nadded 2\ndeleted 2\nadded 2\n",
+    }
+
+    expect depot("build status,tram --batch-size 2 --steps 1")
+      == "status,tram: scanned up to order 10, 0 in the side log\n"
+    expect depot(`update 10 --status= --note 'Tür "klemmt"'`) == "updated 10\n"
+    expect depot("delete 2") == "deleted 2\n"
+    expect depot("status") == "status,tram: scanned up to order 10, 2 in the side log\n"
+    expect depot("build --steps 1") == "status,tram: merging, 2 in the side log\n"
+    expect depot("list").lines() == [
+      `{"id":10,"tram":"204","defect":"BRK-02","status":"","mechanic":"Ann","note":"Tür \"klemmt\""}`,
+      `{"id":9223372036854775807,"tram":"311","defect":"","status":"parts","mechanic":"","note":""}`,
+    ]
   })
 }
 
