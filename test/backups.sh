@@ -1,8 +1,7 @@
 #!/bin/sh
 # Runs the commands that README.md gives for making a backup and restoring it.
 set -eu
-
-fail() { echo "$1"; exit 1; }
+. "$(dirname "$0")/helpers.sh"
 
 trap 'touch stop; wait' EXIT
 

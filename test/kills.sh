@@ -2,12 +2,10 @@
 # Kills a real editor and a real build, in each of its stages, and checks the store after each kill.
 # It waits for each process to get where it should be killed, so no kill depends on good timing.
 set -eu
+. "$(dirname "$0")/helpers.sh"
 export LC_ALL=C
 
 index=${1:-defect}
-
-depot() { "$PROGRAM" orders "$@"; }
-fail() { echo "$1"; exit 1; }
 
 query() {
   if [ "$index" = defect ]; then depot find defect "$1" --explain
@@ -17,11 +15,6 @@ query() {
 
 editor='' builder=''
 trap 'kill -9 $editor $builder 2> /dev/null || true; wait' EXIT
-
-wait_until() {
-  deadline=$(($(date +%s) + 30))
-  until "$@"; do [ "$(date +%s)" -lt "$deadline" ] || fail "gave up waiting for: $*"; done
-}
 
 # Fails unless it's the kill that ends the process.
 kill_running() {
@@ -93,7 +86,7 @@ kill_during() {
   [ "$after" -ge "$seen" ] || fail "the build went back to: $(depot status)"
 }
 
-has_read_some_orders() { [ "$(awk '/^rchar/ { print $2 }' "/proc/$builder/io")" -gt 1000000 ]; }
+has_read_some_orders() { [ "$(sum_bytes r < "/proc/$builder/io")" -gt 1000000 ]; }
 is_waiting_for_turn() { ! flock -n orders/queue.lock true; }
 
 # This holds the writers' lock meanwhile, so that the build can't end before the kill.

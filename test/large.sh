@@ -1,8 +1,7 @@
 #!/bin/sh
 # Builds an index on a million orders, while an editor adds and changes orders as fast as it can.
 set -eu
-
-depot() { "$PROGRAM" orders "$@"; }
+. "$(dirname "$0")/helpers.sh"
 
 depot init
 awk 'BEGIN {
@@ -26,8 +25,8 @@ trap 'touch stop; wait' EXIT
 edits_during_build=$(wc -l < acknowledged)
 touch stop
 wait "$editor"
-if [ -e ran_out ]; then cat ran_out; exit 1; fi
-[ "$edits_during_build" -ge 1000 ] || { echo 'the build kept the editor out'; exit 1; }
+[ ! -e ran_out ] || fail "$(cat ran_out)"
+[ "$edits_during_build" -ge 1000 ] || fail 'the build kept the editor out'
 
 depot verify
 depot list > table

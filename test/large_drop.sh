@@ -1,30 +1,19 @@
 #!/bin/sh
 # Drops indexes on a million orders: a ready one, and one that a running build is at work on.
 set -eu
-
-depot() { "$PROGRAM" orders "$@"; }
-fail() { echo "$1"; exit 1; }
+. "$(dirname "$0")/helpers.sh"
 
 builder=''
 trap 'kill -9 $builder 2> /dev/null || true; wait' EXIT
 
-segment_bytes() { cat orders/*.segment | wc -c; }
-
-# A shell's counts of bytes read and written take in those of each child that has ended.
-bytes_moved() {
-  sh -c '"$PROGRAM" orders "$@" > said; cat /proc/$$/io' sh "$@" |
-    awk '/^[rw]char/ { total += $2 } END { print total }'
-}
+has_stepped() { [ "$(depot status)" != "$before" ]; }
 
 # Resumes every build, and returns once it has taken a step. It would need a million for each.
 start_slow_build() {
   before=$(depot status)
   "$PROGRAM" orders build --batch-size 1 > built 2> complaint &
   builder=$!
-  deadline=$(($(date +%s) + 30))
-  while [ "$(depot status)" = "$before" ]; do
-    [ "$(date +%s)" -lt "$deadline" ] || fail 'the build took no step'
-  done
+  wait_until has_stepped
 }
 
 expect_builder_exit() {
@@ -46,9 +35,10 @@ without_note=$(segment_bytes)
 depot build note --batch-size 50000
 
 # Beyond opening the store, a drop reads and writes only the head, which holds about 64 KB at most.
-by_drop=$(bytes_moved drop note)
+by_drop=$(count_bytes rw drop note)
 [ "$(cat said)" = 'note: dropped' ]
-extra=$((by_drop - $(bytes_moved get 1)))
+by_get=$(count_bytes rw get 1)
+extra=$((by_drop - by_get))
 [ "$extra" -lt 200000 ] || fail "a drop read and wrote $extra bytes"
 
 # These change nothing, but are enough for a new segment.

@@ -1,10 +1,8 @@
 #!/bin/sh
 # Asks the daily questions of a million orders, from the table and then through indexes.
 set -eu
+. "$(dirname "$0")/helpers.sh"
 export LC_ALL=C
-
-depot() { "$PROGRAM" orders "$@"; }
-fail() { echo "$1"; exit 1; }
 
 depot init
 awk 'BEGIN {
@@ -39,12 +37,9 @@ ask_all table table
 for index in tram,status defect; do depot build "$index" --batch-size 50000; done
 ask_all 'index on tram,status' 'index on defect'
 
-# A shell's count of bytes read takes in those of each child that has ended.
-bytes_read() {
-  sh -c '"$PROGRAM" orders "$@" > /dev/null; sed -n "s/^rchar: //p" /proc/$$/io' sh "$@"
-}
-
 # Beyond opening the store, it needs a few blocks of 4 KB for each of its 34 orders.
-extra=$(($(bytes_read search tram=204 status=open) - $(bytes_read get 1)))
+by_search=$(count_bytes r search tram=204 status=open)
+by_get=$(count_bytes r get 1)
+extra=$((by_search - by_get))
 [ "$extra" -lt 500000 ] || fail "a search for $(wc -l < open_on_204) orders read $extra bytes"
 echo "a search for $(wc -l < open_on_204) orders read $extra bytes"

@@ -1,13 +1,14 @@
 #!/bin/sh
 # Tries the built program, $PROGRAM, on a real disk. It runs in an empty folder.
 set -eu
+. "$(dirname "$0")/helpers.sh"
 
 # Checks that the command succeeds, and prints the text that comes before it.
 expect_output() {
   expected=$1
   shift
-  actual=$("$PROGRAM" orders "$@")
-  [ "$actual" = "$expected" ] || { echo "$*: expected '$expected', but got '$actual'"; exit 1; }
+  actual=$(depot "$@")
+  [ "$actual" = "$expected" ] || fail "$*: expected '$expected', but got '$actual'"
 }
 
 expect_output '' init
@@ -29,8 +30,8 @@ if ls -l shared | grep '^-' | grep -v '^-rw-rw-r--'; then exit 1; fi
 # Checks the exit code of a command whose output goes to a full disk.
 expect_lost_output() {
   status=0
-  "$PROGRAM" orders "$@" > /dev/full 2> /dev/null || status=$?
-  [ "$status" -eq 3 ] || { echo "$* > /dev/full: expected exit code 3, but got $status"; exit 1; }
+  depot "$@" > /dev/full 2> /dev/null || status=$?
+  [ "$status" -eq 3 ] || fail "$* > /dev/full: expected exit code 3, but got $status"
 }
 
 expect_output 'added 1' add 1 --defect BRK
@@ -41,9 +42,9 @@ done
 
 # A reader that has seen enough isn't an error to report.
 "$PROGRAM" shared list 2> complaints | head -n 1 > /dev/null
-[ ! -s complaints ] || { cat complaints; exit 1; }
+[ ! -s complaints ] || fail "$(cat complaints)"
 
 # A name typed on a Latin-1 terminal is refused, as apply refuses it, and isn't saved garbled.
 status=0
-"$PROGRAM" orders add 3 --mechanic "$(printf 'M\374ller')" 2> /dev/null || status=$?
-[ "$status" -eq 2 ] || { echo "text that isn't UTF-8: exit code $status"; exit 1; }
+depot add 3 --mechanic "$(printf 'M\374ller')" 2> /dev/null || status=$?
+[ "$status" -eq 2 ] || fail "text that isn't UTF-8: exit code $status"

@@ -1,9 +1,7 @@
 #!/bin/sh
 # Has real writers wait for each other: behind a suspended build, and in heavy traffic.
 set -eu
-
-depot() { "$PROGRAM" orders "$@"; }
-fail() { echo "$1"; exit 1; }
+. "$(dirname "$0")/helpers.sh"
 
 builder='' editors=''
 trap 'touch stop; kill -9 $builder 2> /dev/null || true; wait' EXIT
