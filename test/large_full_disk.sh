@@ -15,8 +15,11 @@ limited depot drop note
 adds 1000001 1020000 > input
 written=$(limited count_bytes w apply < input 2> complaint) || fail "it said: $(cat complaint)"
 [ "$(wc -l < said)" -eq 20000 ] || fail "only $(wc -l < said) adds went through"
-[ "$(wc -l < complaint)" -eq 1 ] && grep -q 'too large' complaint || fail "it said: $(cat complaint)"
 [ "$written" -lt 35000000 ] || fail "20,000 adds wrote $written bytes"
+
+# It complains once. In a development build, Stet's runtime also has a line on the failed write.
+sed '/^Disk.write_at failed: too_large (said once an hour)$/d' complaint > its_own
+[ "$(wc -l < its_own)" -eq 1 ] && grep -q 'too large' its_own || fail "it said: $(cat complaint)"
 
 # Nor does an edit fail because the complaint can't be printed.
 adds 1020001 1025000 | limited depot apply > /dev/null 2> /dev/full
