@@ -63,7 +63,7 @@ type Command =
   | build(fields: Fields?, Build, Turns)  // build an index, or resume every unfinished build
   | drop(fields: Fields, Turns)  // remove an index, whether it's ready or unfinished
   | status  // print how far each index has got
-  | verify  // check the files for damage, and compare each ready index with it
+  | verify  // check the files for damage, and compare each ready index with the table
 
 data Find {
   explain: Bool,  // say on standard error whether an index was used
