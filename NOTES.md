@@ -64,9 +64,6 @@ Each rule about an index holds whether it's on one field or several.
   that it had finished, or that someone has begun again. It takes no step of that new build.
 - Restoring a backup from before a drop brings the index back. A `build` of it that began after the
   drop, and is still running, reports it as dropped.
-- Every command loads a summary of each index, which grows with the length of its values. With an
-  index on 100,000 notes of 2 KB, even `get` takes 0.15 s and 220 MB. A dropped index costs that
-  until its disk space comes back.
 
 ### Turns
 - A turn holds an flock on the folder, which README.md's backup command relies on. Removing the lock
@@ -79,7 +76,6 @@ Each rule about an index holds whether it's on one field or several.
 
 ### The store's folder
 - `init` on an existing store succeeds and changes no data.
-- A store that an earlier version wrote stays readable, with its indexes and unfinished builds.
 - A command keeps to the folder that it opened. If that's moved or replaced meanwhile, a change that
   has begun is saved there, and the next one stops the command with exit code 3.
 - A running `apply` doesn't notice if its segments are deleted, and goes on acknowledging edits. The
